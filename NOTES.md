@@ -1,0 +1,28 @@
+# Notes
+
+## Open questions about the spec
+
+- **How exact is "the amount of alloy they want"?** Whole ingots rarely add up to it. A short pour
+  spoils a casting, so it's read as a minimum, after melt losses. Only the crucible limits the
+  surplus, and a smaller surplus ranks higher.
+- **What about an element that's in the stock but has no range, or a composition that doesn't add up
+  to 100%?** The job is refused, since a guess could hide a contaminant. List the remainder as an
+  element such as "other", with its own range and loss.
+- **Does the capacity apply before or after melt losses?** Before: it limits what is loaded.
+
+## Rules that must always hold
+
+1. Every element of the alloy lands in its range, after melt losses, from the very weights that I'm
+   told to load.
+2. I'm never told to cut an ingot, or to weigh scrap more finely than my scale can.
+3. The crucible is never overloaded.
+4. I'm never told to use more than I have in stock.
+5. I get at least the alloy that I asked for, and the prediction is what that charge makes.
+6. If I'm told that no plan exists, none does. A search that stopped early says that it gave up.
+
+## Other rules
+
+- The ends of a range are allowed, and so is a crucible that's exactly full.
+- An ingot's listed weight is taken as exact, and needn't be a multiple of the scale's step.
+- Scrap that's left over below one step of the scale can't be weighed out, so it's never used.
+- Names are compared exactly, so "Cu" and "cu" are different elements.
