@@ -1,0 +1,100 @@
+// What a foundry worker supplies: the stock, the crucible, the scale and the alloy that's wanted.
+
+pub module
+
+import json { Json }
+
+// Every weight in a job is in the same unit. The limit keeps the exact arithmetic within an i128.
+pub type Weight = Decimal(6) where 0 <= it <= 1_000_000_000
+pub type PositiveWeight = Weight where it > 0, "must be more than 0"
+pub type Percent = Decimal(4) where 0 <= it <= 100
+pub type Fraction = Decimal(6) where 0 <= it <= 1
+pub type Count = Int where it >= 0
+
+// The `units` of 100% and of the Fraction 1. Both count parts per million.
+pub const whole = 1_000_000
+
+pub data Job {
+  unit: Text = "kg",             // only a label for the weights
+  alloy_wanted: PositiveWeight,  // the least that has to be left after melt losses
+  crucible_capacity: Weight,     // the most that may be loaded
+  scale_step: PositiveWeight,    // scrap is weighed out in multiples of this
+  elements: List<Element>,
+  stock: List<Item>,
+}
+
+// An element's allowed share of the alloy, and how much of it is lost in melting.
+pub data Element { name: Text, min_percent: Percent, max_percent: Percent, loss_fraction: Fraction }
+
+// A line of the stock list. An element that its composition leaves out is 0%.
+pub data Item { name: Text, supply: Supply, composition: Map<Text, Percent> }
+
+pub type Supply = ingots(Ingots) | scrap(Scrap)
+pub data Ingots { count: Count, weight_each: PositiveWeight }
+pub data Scrap { weight: Weight }
+
+Job is Json
+
+// A mistake in a job, which says nothing about whether a plan exists.
+pub type JobError =
+  | repeated_element(Text)
+  | repeated_item(Text)
+  | backward_range(Text)
+  | unknown_element(item: Text, element: Text)
+  | incomplete_composition(item: Text, total: Total)
+
+pub type Total = Decimal(4)
+
+JobError is Shown {
+  fn text(self) -> Text {
+    match self {
+      :repeated_element(name) => "the element \"{name}\" is listed twice"
+      :repeated_item(name) => "the stock lists \"{name}\" twice"
+      :backward_range(name) => "the min_percent of \"{name}\" is above its max_percent"
+      :unknown_element(item, element) => "\"{item}\" contains \"{element}\", which has no range"
+      :incomplete_composition(item, total) => "the composition of \"{item}\" adds up to {total.text().without_trailing_zeros()}%, not 100%"
+    }
+  }
+}
+
+// Returns the element's share of this item, in parts per million.
+pub fn Item.share(self, element: Element) -> Int {
+  if @composition.get(element.name) is some(percent) { percent.units } else { 0 }
+}
+
+// Returns the smallest amount of the item that can be loaded: one ingot, or one step of the scale.
+pub fn Job.piece(self, item: Item) -> PositiveWeight {
+  match item.supply {
+    :ingots(ingots) => ingots.weight_each
+    :scrap(_) => @scale_step
+  }
+}
+
+// Returns how many of the item's pieces are in stock.
+pub fn Job.pieces_in_stock(self, item: Item) -> Count {
+  match item.supply {
+    :ingots(ingots) => ingots.count
+    :scrap(scrap) => scrap.weight.units / @scale_step.units
+  }
+}
+
+// Fails with the job's first mistake, if it has one.
+pub fn Job.validate(self) fails JobError {
+  var element_names = Set<Text>(), item_names = Set<Text>()
+  for element in @elements {
+    if element_names.has(element.name) { fail :repeated_element(element.name) }
+    if element.min_percent > element.max_percent { fail :backward_range(element.name) }
+    element_names.add(element.name)
+  }
+
+  for item in @stock {
+    if item_names.has(item.name) { fail :repeated_item(item.name) }
+    item_names.add(item.name)
+    for name, _ in item.composition {
+      if not element_names.has(name) { fail :unknown_element(item.name, name) }
+    }
+
+    total = @elements.sum(element => item.share(element))
+    if total != whole { fail :incomplete_composition(item.name, Total.units(total)) }
+  }
+}
