@@ -31,6 +31,9 @@ pub fn Problem.is_solution(self, region: [Limits], point: [Int]) -> Bool {
 
 fn Limits.has(self, value: i128) -> Bool { @low <= value <= @high }
 
+// Returns true if there are values both up to `at` and above it.
+pub fn Limits.can_split(self, at: i128) -> Bool { @low <= at < @high }
+
 fn row_sum(row: [i128], point: [Int]) -> i128 {
   var sum: i128 = 0
   for index, factor in row { sum += factor * point[index] }

@@ -1,0 +1,115 @@
+// Branch and bound: splits a region until each part holds a solution or is ruled out.
+
+import ./problem { Limits, Problem }
+import ./simplex { Hints, Simplex }
+
+// A part that's been split this often is left unexplored, so that the stack can't overflow.
+const max_splits = 5_000
+
+// A value that's this close to a whole number is taken for one.
+const whole_enough = 1e-6
+
+pub type Finding = solution(List<Int>) | no_solution | gave_up
+
+// Each region that the search looks at is one step.
+pub type Search { simplex: Simplex, sizes: List<F64>, steps_left: Size }
+
+// One part has the quantity's values up to `at`, and the other has the rest.
+type Split { quantity: Size, at: i128, is_lower_first: Bool }
+
+type Verdict = settled(Finding) | split(Split)
+
+// Looks for a solution in the region, and takes the steps that it uses from `steps_left`. The
+// limits of the unknowns have to fit in an Int.
+pub fn solve(
+  problem: Problem,
+  take region: List<Limits>,
+  hints: Hints,
+  edit steps_left: Size,
+) -> Finding {
+  var search = Search { simplex: Simplex(problem, hints, seed: 0), sizes: hints.sizes, steps_left }
+  finding = search.explore(problem, edit region, 0)
+  steps_left = search.steps_left
+  finding
+}
+
+// Narrows the region to each of its parts in turn, and leaves it as it was.
+fn Search.explore(edit self, problem: Problem, edit region: List<Limits>, depth: Int) -> Finding {
+  if @steps_left == 0 or depth > max_splits { return :gave_up }
+  @steps_left -= 1
+  split = match @examine(problem, region) {
+    :settled(finding) => return finding
+    :split(chosen) => chosen
+  }
+
+  both = region[split.quantity]
+  lower = Limits { low: both.low, high: split.at }
+  upper = Limits { low: split.at + 1, high: both.high }
+
+  region[split.quantity] = if split.is_lower_first { lower } else { upper }
+  first = @explore(problem, edit region, depth + 1)
+  region[split.quantity] = both
+  if first is :solution(_) { return first }
+
+  region[split.quantity] = if split.is_lower_first { upper } else { lower }
+  second = @explore(problem, edit region, depth + 1)
+  region[split.quantity] = both
+  if second is :no_solution { first } else { second }
+}
+
+// Only an exact check settles a region. If the advice doesn't pass one, the region is halved, so
+// bad advice costs steps and never changes an answer.
+fn Search.examine(edit self, problem: Problem, region: [Limits]) -> Verdict {
+  match @simplex.advise(region) {
+    :point(point) => {
+      rounded = List.filled_by(problem.unknown_count, at => nearest(point[at], region[at]))
+      if problem.is_solution(region, rounded) { return :settled(:solution(rounded)) }
+      if @split_at_fraction(point, region) is some(split) { return :split(split) }
+    }
+    :empty(multipliers) => if problem.is_ruled_out(region, multipliers) {
+      return :settled(:no_solution)
+    }
+    :stalled => {}
+  }
+
+  @halve(problem, region)
+}
+
+fn nearest(value: F64, limits: Limits) -> Int {
+  value.round().to_int_clamped(Int(limits.low), Int(limits.high))
+}
+
+// Splits where rounding would move the point furthest, and tries the nearer side first.
+fn Search.split_at_fraction(self, point: [F64], region: [Limits]) -> Split? {
+  var best: Split? = none, largest_move = 0.0
+  for quantity, value in point {
+    distance = (value - value.round()).abs()
+    if distance < whole_enough or distance * @sizes[quantity] <= largest_move { continue }
+    at = value.floor().to_int() else continue
+    if not region[quantity].can_split(at) { continue }
+
+    largest_move = distance * @sizes[quantity]
+    best = Split { quantity, at, is_lower_first: value.round() < value }
+  }
+
+  best
+}
+
+// Halves the widest unknown, or settles a region that's down to one point.
+fn Search.halve(self, problem: Problem, region: [Limits]) -> Verdict {
+  unknowns = region[..problem.unknown_count]
+  open = List.filled_by(unknowns.size, at => at).filter(at => unknowns[at].low < unknowns[at].high)
+  widest = open.max_by(at => F64(unknowns[at].high - unknowns[at].low) * @sizes[at]) else {
+    point = unknowns.map(limits => Int(limits.low))
+    return :settled(
+      if problem.is_solution(region, point) { :solution(point) } else { :no_solution }
+    )
+  }
+
+  limits = unknowns[widest]
+  :split(Split {
+    quantity: widest,
+    at: limits.low + (limits.high - limits.low) / 2,
+    is_lower_first: true,
+  })
+}

@@ -1,0 +1,49 @@
+import ./small { SmallProblem, limits }
+
+fn solve_within(problem: Problem, region: [Limits], max_steps: Size) -> Finding {
+  hints = Hints {
+    sizes: List.filled(problem.unknown_count, 0.1),
+    margins: List.filled(problem.rows.size, 0.0),
+  }
+
+  var steps_left = max_steps
+  solve(problem, region, hints, edit steps_left)
+}
+
+test "agrees with trying every point" (small: SmallProblem) {
+  match solve_within(small.problem(), small.region(), 1_000) {
+    :solution(point) => expect small.solutions().has(point)
+    :no_solution => expect small.solutions().is_empty()
+    :gave_up => panic("a region of 216 points takes fewer steps than that")
+  }
+}
+
+test "a search that's cut short never denies a solution" (small: SmallProblem) {
+  if solve_within(small.problem(), small.region(), each(0..6)) is :no_solution {
+    expect small.solutions().is_empty()
+  }
+}
+
+test "fractions would do but whole numbers won't, which takes more than one step to show" {
+  problem = Problem { unknown_count: 2, rows: [[2, 4]] }
+  region = [limits(0, 9), limits(0, 9), limits(15, 15)]
+  expect solve_within(problem, region, 1) == :gave_up
+  expect solve_within(problem, region, 100) == :no_solution
+}
+
+test "a difference that floating point can't see still decides the answer" {
+  large: i128 = 1 << 100
+  problem = Problem { unknown_count: 2, rows: [[large, large + 1]] }
+  unknowns: List<Limits> = [limits(0, 3), limits(0, 3)]
+  expect solve_within(problem, unknowns + [limits(3 * large + 2, 3 * large + 2)], 1_000)
+    == :solution([1, 2])
+  expect solve_within(problem, unknowns + [limits(3 * large + 4, 3 * large + 4)], 1_000)
+    == :no_solution
+}
+
+test "a part that's too deep to explore isn't taken for empty" {
+  // Each split only moves one step along the line 2x - 2y = 1.
+  problem = Problem { unknown_count: 2, rows: [[2, -2]] }
+  expect solve_within(problem, [limits(0, 9_000), limits(0, 9_000), limits(1, 1)], 100_000)
+    == :gave_up
+}
