@@ -1,0 +1,82 @@
+// Turns a job into a problem for the search. The unknowns are how many pieces of each item to load,
+// and each condition on the charge is a row.
+
+import ./job { Element, Item, Job, whole }
+import ./melt { alloy_yield, element_yield, whole_squared }
+import ./search/problem { Limits, Problem }
+import ./search/simplex { Hints }
+
+type Condition = fits_crucible | makes_enough | at_least(Element) | at_most(Element)
+
+// The crucible comes first. A charge that fits in it can't overflow the other rows' sums.
+fn conditions(job: Job) -> List<Condition> {
+  [Condition.fits_crucible, :makes_enough]
+    + job.elements.map(element => Condition.at_least(element))
+    + job.elements.map(element => Condition.at_most(element))
+}
+
+// Returns what each unit of the item's weight adds to the condition's sum. A percentage is a ratio
+// of two sums, so it's multiplied out: element / alloy >= min becomes element - min * alloy >= 0.
+fn Condition.factor(self, job: Job, item: Item) -> Int {
+  match self {
+    :fits_crucible => 1
+    :makes_enough => alloy_yield(job, item)
+    :at_least(element) =>
+      whole * element_yield(item, element) - element.min_percent.units * alloy_yield(job, item)
+    :at_most(element) =>
+      element.max_percent.units * alloy_yield(job, item) - whole * element_yield(item, element)
+  }
+}
+
+// Every condition has one limit that matters. No charge that fits the crucible can pass the other.
+fn Condition.limits(self, job: Job) -> Limits {
+  capacity = i128(job.crucible_capacity.units)
+  match self {
+    :fits_crucible => Limits { low: 0, high: capacity }
+    :makes_enough => Limits {
+      low: i128(job.alloy_wanted.units) * whole_squared,
+      high: i128(max(job.crucible_capacity.units, job.alloy_wanted.units)) * whole_squared,
+    }
+    :at_least(_) | :at_most(_) => Limits { low: 0, high: capacity * whole_squared * whole }
+  }
+}
+
+// Aims each element at the middle of its range, and leaves a scale step for rounding the weights.
+fn Condition.margin(self, job: Job) -> F64 {
+  match self {
+    :fits_crucible => -F64(job.scale_step.units)
+    :makes_enough => F64(job.scale_step.units) * F64(whole_squared)
+    :at_least(element) => if element.min_percent == 0 { 0.0 } else { half_range(job, element) }
+    :at_most(element) => if element.max_percent == 100 { 0.0 } else { half_range(job, element) }
+  }
+}
+
+fn half_range(job: Job, element: Element) -> F64 {
+  width = element.max_percent.units - element.min_percent.units
+  F64(width) / 2.0 * F64(job.alloy_wanted.units) * F64(whole_squared)
+}
+
+pub fn problem_for(job: Job) -> Problem {
+  Problem {
+    unknown_count: job.stock.size,
+    rows: conditions(job).map(condition => {
+      job.stock.map(item => i128(job.piece(item).units) * condition.factor(job, item))
+    }),
+  }
+}
+
+pub fn region_for(job: Job) -> List<Limits> {
+  job.stock.map(item => Limits { low: 0, high: most_pieces(job, item) })
+    + conditions(job).map(condition => condition.limits(job))
+}
+
+fn most_pieces(job: Job, item: Item) -> Int {
+  min(job.pieces_in_stock(item), job.crucible_capacity.units / job.piece(item).units)
+}
+
+pub fn hints_for(job: Job) -> Hints {
+  Hints {
+    sizes: job.stock.map(item => F64(job.piece(item)) / F64(job.alloy_wanted)),
+    margins: conditions(job).map(condition => condition.margin(job)),
+  }
+}

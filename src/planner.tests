@@ -1,0 +1,99 @@
+import ./model
+import ./samples { brass, element, ingots, scrap, tiny_job }
+
+fn Plan.weights(self) -> List<Int> { @charge.map(portion => portion.weight.units) }
+
+// Expects a plan that the model accepts, whose every figure is what the model gives.
+fn expect_plan(job: Job, answer: Answer) -> Plan {
+  :plan(found) = answer else panic("expected a plan, but got {answer} for {job}")
+  expect model.works(job, found.weights())
+  expect found.charge_weight.units == found.weights().sum()
+  for index, item in job.stock {
+    portion = found.charge[index]
+    expect portion.item == item.name
+    match item.supply {
+      :ingots(held) => expect portion.ingots == portion.weight.units / held.weight_each.units
+      :scrap(_) => expect portion.ingots is none
+    }
+  }
+
+  masses = model.melted(job, found.weights())
+  total = model.total(masses)
+  expect found.alloy.weight.units == total / 1_000_000_000_000
+  for index, wanted in job.elements {
+    share = found.alloy.composition[index]
+    expect share.element == wanted.name
+      and wanted.min_percent <= share.percent <= wanted.max_percent
+    expect 2 * (total * share.percent.units - masses[index] * 1_000_000).abs() <= total
+  }
+
+  found
+}
+
+fn planned(job: Job) -> Plan { expect_plan(job, plan(job)) }
+
+test "brass is made from ingots and scrap" { _ = planned(brass()) }
+
+test "there's a plan just when trying every charge finds one" {
+  var with_plan = 0
+  for seed in 0..3_000 {
+    job = tiny_job(seed)
+    if model.workable_charges(job).is_empty() {
+      expect plan(job) == :none_exists
+    } else {
+      _ = planned(job)
+      with_plan += 1
+    }
+  }
+
+  expect 300 < with_plan < 2_700  // Both answers have to be common for this to show much.
+}
+
+test "metal that's in range before melting can be out of range after it" {
+  job = Job { ..brass(), stock: [scrap("sheet", 30, [("Cu", 71), ("Zn", 29)])] }
+  expect plan(job) == :none_exists
+  _ = planned(Job { ..job, elements: [element("Cu", 68, 72), element("Zn", 28, 32)] })
+}
+
+test "a scale can be too coarse for a small addition" {
+  job = Job {
+    ..brass(),
+    scale_step: 0.5,
+    elements: [element("Cu", 99, 100), element("P", 0.1, 0.4)],
+    stock: [ingots("copper", 4, 5, [("Cu", 100)]), scrap("phosphorus", 1, [("P", 100)])],
+  }
+
+  expect plan(job) == :none_exists
+  expect planned(Job { ..job, scale_step: 0.05 }).weights() == [20_000_000, 50_000]
+}
+
+test "the crucible may be exactly full, and has to hold what will be lost too" {
+  job = Job {
+    ..brass(),
+    alloy_wanted: 9,
+    crucible_capacity: 10,
+    elements: [element("Zn", 100, 100, loss: 0.1)],
+    stock: [ingots("zinc", Int.max_value(), 2, [("Zn", 100)])],
+  }
+
+  expect planned(job).charge == [Portion { item: "zinc", ingots: 5, weight: 10 }]
+  expect plan(Job { ..job, crucible_capacity: 9.999_999 }) == :none_exists
+  expect plan(Job { ..job, alloy_wanted: 9.000_001 }) == :none_exists
+}
+
+test "nothing comes of no stock, no elements, no crucible or a total loss" {
+  expect plan(Job { ..brass(), stock: [] }) == :none_exists
+  expect plan(Job { ..brass(), stock: [], elements: [] }) == :none_exists
+  expect plan(Job { ..brass(), crucible_capacity: 0 }) == :none_exists
+  all_lost = [element("Cu", 0, 100, loss: 1), element("Zn", 0, 100, loss: 1)]
+  expect plan(Job { ..brass(), elements: all_lost }) == :none_exists
+}
+
+test "a search that runs out of steps says so" { expect plan(brass(), max_steps: 0) == :gave_up }
+
+test "a job with a mistake is refused" {
+  expect plan(Job { ..brass(), elements: [element("Cu", 0, 100)] }) fails :unknown_element(
+    "zinc",
+    "Zn",
+  )
+}
