@@ -2,6 +2,7 @@
 
 pub module
 
+import json { Json }
 import ./conditions
 import ./job { Count, Job, JobError, Weight }
 import ./melt { Alloy }
@@ -13,6 +14,8 @@ pub type Answer =
   | plan(Plan)
   | none_exists  // no charge from this stock meets the job
   | gave_up      // the search stopped early, so there may or may not be a plan
+
+Answer is Json { tag = :member("answer") }
 
 pub data Plan {
   charge: List<Portion>,  // one for each item of the stock, in order, even if none of it is used
