@@ -1,16 +1,16 @@
 // Turns a job into a problem for the search. The unknowns are how many pieces of each item to load,
 // and each condition on the charge is a row.
 
-import ./job { Element, Item, Job, whole }
+import ./job { Element, Item, Job, Weight, whole }
 import ./melt { alloy_yield, element_yield, whole_squared }
 import ./search/problem { Limits, Problem }
 import ./search/simplex { Hints }
 
-type Condition = fits_crucible | makes_enough | at_least(Element) | at_most(Element)
+type Condition = fits_crucible | makes_enough | makes_no_more | at_least(Element) | at_most(Element)
 
 // The crucible comes first. A charge that fits in it can't overflow the other rows' sums.
 fn conditions(job: Job) -> List<Condition> {
-  [Condition.fits_crucible, :makes_enough]
+  [Condition.fits_crucible, :makes_enough, :makes_no_more]
     + job.elements.map(element => Condition.at_least(element))
     + job.elements.map(element => Condition.at_most(element))
 }
@@ -20,7 +20,7 @@ fn conditions(job: Job) -> List<Condition> {
 fn Condition.factor(self, job: Job, item: Item) -> Int {
   match self {
     :fits_crucible => 1
-    :makes_enough => alloy_yield(job, item)
+    :makes_enough | :makes_no_more => alloy_yield(job, item)
     :at_least(element) =>
       whole * element_yield(item, element) - element.min_percent.units * alloy_yield(job, item)
     :at_most(element) =>
@@ -29,7 +29,7 @@ fn Condition.factor(self, job: Job, item: Item) -> Int {
 }
 
 // Every condition has one limit that matters. No charge that fits the crucible can pass the other.
-fn Condition.limits(self, job: Job) -> Limits {
+fn Condition.limits(self, job: Job, most_alloy: Weight) -> Limits {
   capacity = i128(job.crucible_capacity.units)
   match self {
     :fits_crucible => Limits { low: 0, high: capacity }
@@ -37,15 +37,19 @@ fn Condition.limits(self, job: Job) -> Limits {
       low: i128(job.alloy_wanted.units) * whole_squared,
       high: i128(max(job.crucible_capacity.units, job.alloy_wanted.units)) * whole_squared,
     }
+    :makes_no_more => Limits { low: 0, high: i128(most_alloy.units) * whole_squared }
     :at_least(_) | :at_most(_) => Limits { low: 0, high: capacity * whole_squared * whole }
   }
 }
 
-// Aims each element at the middle of its range, and leaves a scale step for rounding the weights.
-fn Condition.margin(self, job: Job) -> F64 {
+// Aims each element at the middle of its range, and leaves up to a scale step for rounding.
+fn Condition.margin(self, job: Job, most_alloy: Weight) -> F64 {
+  room =
+    min(F64(job.scale_step.units), F64(max(most_alloy.units - job.alloy_wanted.units, 0)) / 2.0)
   match self {
-    :fits_crucible => -F64(job.scale_step.units)
-    :makes_enough => F64(job.scale_step.units) * F64(whole_squared)
+    :fits_crucible => -room
+    :makes_enough => room * F64(whole_squared)
+    :makes_no_more => -room * F64(whole_squared)
     :at_least(element) => if element.min_percent == 0 { 0.0 } else { half_range(job, element) }
     :at_most(element) => if element.max_percent == 100 { 0.0 } else { half_range(job, element) }
   }
@@ -65,18 +69,19 @@ pub fn problem_for(job: Job) -> Problem {
   }
 }
 
-pub fn region_for(job: Job) -> List<Limits> {
+// The region's solutions are the workable charges that make no more than `most_alloy`.
+pub fn region_for(job: Job, most_alloy: Weight) -> List<Limits> {
   job.stock.map(item => Limits { low: 0, high: most_pieces(job, item) })
-    + conditions(job).map(condition => condition.limits(job))
+    + conditions(job).map(condition => condition.limits(job, most_alloy))
 }
 
 fn most_pieces(job: Job, item: Item) -> Int {
   min(job.pieces_in_stock(item), job.crucible_capacity.units / job.piece(item).units)
 }
 
-pub fn hints_for(job: Job) -> Hints {
+pub fn hints_for(job: Job, most_alloy: Weight) -> Hints {
   Hints {
     sizes: job.stock.map(item => F64(job.piece(item)) / F64(job.alloy_wanted)),
-    margins: conditions(job).map(condition => condition.margin(job)),
+    margins: conditions(job).map(condition => condition.margin(job, most_alloy)),
   }
 }

@@ -10,6 +10,9 @@ import ./search/search
 
 pub const default_max_steps = 100_000
 
+// Halving the largest Weight this often leaves the smallest, so the tries can share out the steps.
+const max_trimming_tries = 50
+
 pub type Answer =
   | plan(Plan)
   | none_exists  // no charge from this stock meets the job
@@ -26,22 +29,44 @@ pub data Plan {
 // How much of an item to load. Scrap has no count of ingots.
 pub data Portion { item: Text, ingots: Count?, weight: Weight }
 
-// The same job and `max_steps` always get the same answer.
+// Of the charges that work, this prefers one with less surplus alloy. The same job and `max_steps`
+// always get the same answer.
 pub fn plan(job: Job, max_steps: Size = default_max_steps) -> Answer fails JobError {
   job.validate()
 
+  // No melt makes more than was loaded, so this first search leaves out no charge.
   var steps_left = max_steps
-  finding = search.solve(
-    conditions.problem_for(job),
-    conditions.region_for(job),
-    conditions.hints_for(job),
-    edit steps_left,
-  )
-  match finding {
-    :solution(pieces) => :plan(plan_of(job, pieces))
+  match find_charge(job, job.crucible_capacity, edit steps_left) {
+    :solution(pieces) => :plan(trim_surplus(job, plan_of(job, pieces), steps_left))
     :no_solution => :none_exists
     :gave_up => :gave_up
   }
+}
+
+fn find_charge(job: Job, most_alloy: Weight, edit steps_left: Size) -> search.Finding {
+  search.solve(
+    conditions.problem_for(job),
+    conditions.region_for(job, most_alloy),
+    conditions.hints_for(job, most_alloy),
+    edit steps_left,
+  )
+}
+
+// Bisects on the alloy's weight, until there's no more than a step of the scale to be saved. A try
+// that gives up counts as a miss, which can only cost some surplus.
+fn trim_surplus(job: Job, take first: Plan, steps: Size) -> Plan {
+  var best = first, too_little: Weight = job.alloy_wanted
+  while best.alloy.weight - too_little > job.scale_step {
+    most_alloy = Weight.units((too_little.units + best.alloy.weight.units) / 2)
+    var steps_left: Size = steps / max_trimming_tries
+    if find_charge(job, most_alloy, edit steps_left) is :solution(pieces) {
+      best = plan_of(job, pieces)
+    } else {
+      too_little = most_alloy
+    }
+  }
+
+  best
 }
 
 fn plan_of(job: Job, pieces: [Int]) -> Plan {

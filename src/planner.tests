@@ -49,6 +49,28 @@ test "there's a plan just when trying every charge finds one" {
   expect 300 < with_plan < 2_700  // Both answers have to be common for this to show much.
 }
 
+test "no charge has less surplus by more than a step of the scale" {
+  for seed in 0..3_000 {
+    job = tiny_job(seed)
+    :plan(found) = plan(job) else continue
+    for charge in model.workable_charges(job) {
+      other = model.total(model.melted(job, charge)) / 1_000_000_000_000
+      expect found.alloy.weight.units <= other + job.scale_step.units
+    }
+  }
+}
+
+test "two small ingots are preferred to a large one that makes more" {
+  job = Job {
+    ..brass(),
+    alloy_wanted: 11,
+    elements: [element("Cu", 100, 100)],
+    stock: [ingots("large", 1, 20, [("Cu", 100)]), ingots("small", 3, 6, [("Cu", 100)])],
+  }
+
+  expect planned(job).weights() == [0, 12_000_000]
+}
+
 test "metal that's in range before melting can be out of range after it" {
   job = Job { ..brass(), stock: [scrap("sheet", 30, [("Cu", 71), ("Zn", 29)])] }
   expect plan(job) == :none_exists
