@@ -1,38 +1,51 @@
 // Turns a job into a problem for the search. The unknowns are how many pieces of each item to load,
 // and each condition on the charge is a row.
 
-import ./job { Element, Item, Job, Weight, whole }
+import ./alike
+import ./job { Element, Item, Job, Percent, Weight, whole }
 import ./melt { alloy_yield, element_yield, whole_squared }
 import ./search/problem { Limits, Problem }
 import ./search/simplex { Hints }
 
-type Condition = fits_crucible | makes_enough | makes_no_more | at_least(Element) | at_most(Element)
+type Condition =
+  | fits_crucible
+  | makes_enough
+  | makes_no_more
+  | at_least(Element)
+  | at_most(Element)
+  | count_like(Item)  // always holds, and is only there for the search to split
 
 // The crucible comes first. A charge that fits in it can't overflow the other rows' sums.
 fn conditions(job: Job) -> List<Condition> {
   [Condition.fits_crucible, :makes_enough, :makes_no_more]
     + job.elements.map(element => Condition.at_least(element))
     + job.elements.map(element => Condition.at_most(element))
+    + alike.examples(job).map(example => Condition.count_like(example))
 }
 
-// Returns what each unit of the item's weight adds to the condition's sum. A percentage is a ratio
-// of two sums, so it's multiplied out: element / alloy >= min becomes element - min * alloy >= 0.
-fn Condition.factor(self, job: Job, item: Item) -> Int {
+// Returns what each piece of the item adds to the condition's sum. A percentage is a ratio of two
+// sums, so it's multiplied out: element / alloy >= min becomes element - min * alloy >= 0.
+fn Condition.factor(self, job: Job, item: Item) -> i128 {
+  piece = i128(job.piece(item).units)
   match self {
-    :fits_crucible => 1
-    :makes_enough | :makes_no_more => alloy_yield(job, item)
-    :at_least(element) =>
-      whole * element_yield(item, element) - element.min_percent.units * alloy_yield(job, item)
-    :at_most(element) =>
-      element.max_percent.units * alloy_yield(job, item) - whole * element_yield(item, element)
+    :fits_crucible => piece
+    :makes_enough | :makes_no_more => piece * alloy_yield(job, item)
+    :at_least(element) => piece * excess(job, item, element, element.min_percent)
+    :at_most(element) => -piece * excess(job, item, element, element.max_percent)
+    :count_like(example) => if alike.are_alike(job, example, item) { 1 } else { 0 }
   }
+}
+
+// Returns how much more of the element the item yields than this percentage of its alloy.
+fn excess(job: Job, item: Item, element: Element, percent: Percent) -> Int {
+  whole * element_yield(item, element) - percent.units * alloy_yield(job, item)
 }
 
 // Every condition has one limit that matters. No charge that fits the crucible can pass the other.
 fn Condition.limits(self, job: Job, most_alloy: Weight) -> Limits {
   capacity = i128(job.crucible_capacity.units)
   match self {
-    :fits_crucible => Limits { low: 0, high: capacity }
+    :fits_crucible | :count_like(_) => Limits { low: 0, high: capacity }
     :makes_enough => Limits {
       low: i128(job.alloy_wanted.units) * whole_squared,
       high: i128(max(job.crucible_capacity.units, job.alloy_wanted.units)) * whole_squared,
@@ -52,6 +65,7 @@ fn Condition.margin(self, job: Job, most_alloy: Weight) -> F64 {
     :makes_no_more => -room * F64(whole_squared)
     :at_least(element) => if element.min_percent == 0 { 0.0 } else { half_range(job, element) }
     :at_most(element) => if element.max_percent == 100 { 0.0 } else { half_range(job, element) }
+    :count_like(_) => 0.0
   }
 }
 
@@ -63,9 +77,7 @@ fn half_range(job: Job, element: Element) -> F64 {
 pub fn problem_for(job: Job) -> Problem {
   Problem {
     unknown_count: job.stock.size,
-    rows: conditions(job).map(condition => {
-      job.stock.map(item => i128(job.piece(item).units) * condition.factor(job, item))
-    }),
+    rows: conditions(job).map(condition => job.stock.map(item => condition.factor(job, item))),
   }
 }
 
@@ -80,8 +92,16 @@ fn most_pieces(job: Job, item: Item) -> Int {
 }
 
 pub fn hints_for(job: Job, most_alloy: Weight) -> Hints {
+  rows = conditions(job)
   Hints {
-    sizes: job.stock.map(item => F64(job.piece(item)) / F64(job.alloy_wanted)),
-    margins: conditions(job).map(condition => condition.margin(job, most_alloy)),
+    sizes: job.stock.map(item => size(job, item)) + rows.map(condition => condition.size(job)),
+    margins: rows.map(condition => condition.margin(job, most_alloy)),
   }
+}
+
+fn size(job: Job, item: Item) -> F64 { F64(job.piece(item)) / F64(job.alloy_wanted) }
+
+// A count is made to look much larger than its ingots, so that it's split before they are.
+fn Condition.size(self, job: Job) -> F64 {
+  if self is :count_like(example) { 100.0 * size(job, example) } else { 0.0 }
 }

@@ -1,3 +1,4 @@
+import ./job { PositiveWeight }
 import ./model
 import ./samples { brass, element, ingots, scrap, tiny_job }
 
@@ -118,4 +119,19 @@ test "a job with a mistake is refused" {
     "zinc",
     "Zn",
   )
+}
+
+test "ingots that were weighed one by one aren't tried in every combination" {
+  // Any nine are too few, and any ten overload the crucible.
+  job = Job {
+    ..brass(),
+    alloy_wanted: 93,
+    crucible_capacity: 98,
+    elements: [element("Cu", 100, 100)],
+    stock: List.filled_by(40, index => {
+      ingots("bar {index}", 1, PositiveWeight.units(9_900_000 + 5_000 * index), [("Cu", 100)])
+    }),
+  }
+
+  expect plan(job, max_steps: 10) == :none_exists
 }

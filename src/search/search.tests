@@ -1,8 +1,13 @@
 import ./small { SmallProblem, limits }
 
-fn solve_within(problem: Problem, region: [Limits], max_steps: Size) -> Finding {
+fn solve_within(
+  problem: Problem,
+  region: [Limits],
+  max_steps: Size,
+  row_size: F64 = 0.0,
+) -> Finding {
   hints = Hints {
-    sizes: List.filled(problem.unknown_count, 0.1),
+    sizes: List.filled(problem.unknown_count, 0.1) + List.filled(problem.rows.size, row_size),
     margins: List.filled(problem.rows.size, 0.0),
   }
 
@@ -10,8 +15,8 @@ fn solve_within(problem: Problem, region: [Limits], max_steps: Size) -> Finding 
   solve(problem, region, hints, edit steps_left)
 }
 
-test "agrees with trying every point" (small: SmallProblem) {
-  match solve_within(small.problem(), small.region(), 1_000) {
+test "agrees with trying every point, whether or not it splits rows" (small: SmallProblem) {
+  match solve_within(small.problem(), small.region(), 1_000, row_size: each(0.0, 1.0)) {
     :solution(point) => expect small.solutions().has(point)
     :no_solution => expect small.solutions().is_empty()
     :gave_up => panic("a region of 216 points takes fewer steps than that")

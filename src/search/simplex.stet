@@ -16,7 +16,8 @@ const pivots_between_resets = 500
 // What the caller knows about a problem's shape. This affects which solution is found, and how
 // soon.
 pub data Hints {
-  // For each unknown, the part of a typical solution that 1 of it makes up.
+  // For each quantity, the part of a typical solution that 1 of it makes up. Larger ones are split
+  // first. A row's size is 0 unless it's worth splitting, and then it can't have a margin.
   sizes: List<F64>,
   // For each row, how far we'd like its sum to stay above its low limit, or if this is negative,
   // below its high one. A point with room around it is still a solution once it's rounded.
@@ -25,7 +26,7 @@ pub data Hints {
 }
 
 pub type Advice =
-  | point(List<F64>)          // values of the unknowns that seem to be within all the limits
+  | point(List<F64>)          // values of the quantities that seem to be within all the limits
   | empty(List<big.Integer>)  // multipliers that seem to rule out the region
   | stalled
 
@@ -51,7 +52,7 @@ type Violation { row: Size, shortfall: F64 }
 // Different seeds lead to different points, where several have the same slack.
 pub fn Simplex.new(problem: Problem, hints: Hints, seed: Int) -> Simplex {
   count = problem.unknown_count
-  var scales = hints.sizes.map(size => 1.0 / size), entries = List<List<F64>>()
+  var scales = hints.sizes[..count].map(size => 1.0 / size), entries = List<List<F64>>()
   for index, row in problem.rows {
     factors = List.filled_by(count, at => F64(row[at]) * scales[at]) + [-hints.margins[index]]
     var largest = 0.0
@@ -87,7 +88,7 @@ pub fn Simplex.advise(edit self, region: [Limits]) -> Advice {
   for _ in 0..pivots_between_resets + 10 * @tableau.basic.size {
     values = @tableau.values(spans)
     violation = @tableau.worst_violation(values, spans)
-      else return :point(List.filled_by(@unknown_count(), at => values[at] * @scales[at]))
+      else return :point(List.filled_by(region.size, at => values[at] * @scales[at]))
 
     if not @tableau.mend(violation, spans) { return @refutation(violation) }
   }

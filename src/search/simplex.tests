@@ -3,10 +3,10 @@ import ./small { SmallProblem, limits }
 test "the point keeps its margins where it can" {
   // x has to be at least 10 and at most 20, and we'd like it to be 5 from each.
   problem = Problem { unknown_count: 1, rows: [[1], [1]] }
-  var simplex = Simplex(problem, Hints { sizes: [0.1], margins: [5.0, -5.0] }, seed: 0)
+  var simplex = Simplex(problem, Hints { sizes: [0.1, 0.0, 0.0], margins: [5.0, -5.0] }, seed: 0)
   for (top, expected) in [(100, 15.0), (12, 12.0), (100, 15.0)] {
     advice = simplex.advise([limits(0, top), limits(10, 100), limits(0, 20)])
-    expect advice is :point([x]) and (x - expected).abs() < 1e-9
+    expect advice is :point([x, _, _]) and (x - expected).abs() < 1e-9
   }
 }
 
@@ -23,14 +23,14 @@ test "a point is within the limits, and multipliers pass the exact check" (
     region[4].low = -1000
   }
 
-  var simplex = Simplex(problem, Hints { sizes: [0.1, 1.0, 0.01], margins }, seed)
+  var simplex = Simplex(problem, Hints { sizes: [0.1, 1.0, 0.01, 0.0, 0.0], margins }, seed)
   match simplex.advise(region) {
     :point(point) => {
       sums = problem.rows.map(row => {
         F64(row[0]) * point[0] + F64(row[1]) * point[1] + F64(row[2]) * point[2]
       })
 
-      for index, value in point + sums {
+      for index, value in point[..3].map(x => x) + sums {
         expect F64(region[index].low) - 1e-6 <= value <= F64(region[index].high) + 1e-6
       }
     }
