@@ -94,14 +94,28 @@ fn most_pieces(job: Job, item: Item) -> Int {
 pub fn hints_for(job: Job, most_alloy: Weight) -> Hints {
   rows = conditions(job)
   Hints {
-    sizes: job.stock.map(item => size(job, item)) + rows.map(condition => condition.size(job)),
-    margins: rows.map(condition => condition.margin(job, most_alloy)),
+    sizes: job.stock.map(item => size(job, item)),
+    impacts: job.stock.map(item => impact(job, item)) + rows.map(row => row.impact(job)),
+    margins: rows.map(row => row.margin(job, most_alloy)),
   }
 }
 
 fn size(job: Job, item: Item) -> F64 { F64(job.piece(item)) / F64(job.alloy_wanted) }
 
-// A count is made to look much larger than its ingots, so that it's split before they are.
-fn Condition.size(self, job: Job) -> F64 {
-  if self is :count_like(example) { 100.0 * size(job, example) } else { 0.0 }
+// Returns roughly how many widths of their ranges one piece of the item moves the elements by. A
+// light piece of a strong additive can matter more than a heavy ingot of the base metal.
+fn impact(job: Job, item: Item) -> F64 {
+  var squares = 1.0  // Any piece adds weight.
+  for element in job.elements {
+    width = element.max_percent.units - element.min_percent.units + 1
+    shift = F64(excess(job, item, element, element.max_percent)) / F64(whole_squared) / F64(width)
+    squares += shift * shift
+  }
+
+  size(job, item) * squares.sqrt()
+}
+
+// A count is made to matter much more than its ingots, so that it's split before they are.
+fn Condition.impact(self, job: Job) -> F64 {
+  if self is :count_like(example) { 100.0 * impact(job, example) } else { 0.0 }
 }

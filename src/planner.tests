@@ -1,5 +1,6 @@
-import ./job { PositiveWeight }
+import ./job { Fraction, Item, Percent, PositiveWeight, Supply }
 import ./model
+import ./planted { Shape, planted_job }
 import ./samples { brass, element, ingots, scrap, tiny_job }
 
 fn Plan.weights(self) -> List<Int> { @charge.map(portion => portion.weight.units) }
@@ -134,4 +135,54 @@ test "ingots that were weighed one by one aren't tried in every combination" {
   }
 
   expect plan(job, max_steps: 10) == :none_exists
+}
+
+fn expect_plans(shape: Shape, count: Int) {
+  for seed in 0..count { _ = planned(planted_job(shape, seed)) }
+}
+
+test "a plan is found for a foundry's stock" { expect_plans(Shape { items: 30, elements: 8 }, 40) }
+
+test "a plan is found with a coarse scale and narrow ranges" {
+  expect_plans(Shape { items: 40, elements: 10, scale_step: 0.5, range_percent: 2 }, 20)
+}
+
+test "a plan is found with no scrap at all" {
+  expect_plans(Shape { items: 15, elements: 5, scrap_chance: 0.0 }, 20)
+}
+
+test "a plan is found at the smallest and the largest weights, with the finest scale" {
+  ingot_units = each(100, 1_000_000, 800_000_000_000)
+  expect_plans(Shape { items: 10, elements: 5, ingot_units, scale_step: 0.000_001 }, 20)
+}
+
+// Generated numbers lean toward the ends of their ranges.
+test "any weights, ranges and losses get a sound answer" (
+  wanted: PositiveWeight,
+  capacity: Weight,
+  step: PositiveWeight,
+  lines: List<(Supply, Percent)>,
+  range: (Percent, Percent),
+  losses: (Fraction, Fraction),
+) {
+  job = Job {
+    alloy_wanted: wanted,
+    crucible_capacity: capacity,
+    scale_step: step,
+    elements: [
+      element("A", min(range.0, range.1), max(range.0, range.1), losses.0),
+      element("B", 0, 100, losses.1),
+    ],
+    stock: List.filled_by(lines.size, index => {
+      (supply, share) = lines[index]
+      Item {
+        name: "{index}",
+        supply,
+        composition: Map.of_pairs([("A", share), ("B", 100 - share)]),
+      }
+    }),
+  }
+
+  answer = plan(job, max_steps: 500)
+  if answer is :plan(_) { _ = expect_plan(job, answer) }
 }

@@ -6,13 +6,15 @@ import ./simplex { Hints, Simplex }
 // A part that's been split this often is left unexplored, so that the stack can't overflow.
 const max_splits = 5_000
 
+const short_searches = 10
+
 // A value that's this close to a whole number is taken for one.
 const whole_enough = 1e-6
 
 pub type Finding = solution(List<Int>) | no_solution | gave_up
 
 // Each region that the search looks at is one step.
-pub type Search { simplex: Simplex, sizes: List<F64>, steps_left: Size }
+pub type Search { simplex: Simplex, impacts: List<F64>, steps_left: Size }
 
 // One part has the quantity's values up to `at`, and the other has the rest.
 type Split { quantity: Size, at: i128, is_lower_first: Bool }
@@ -27,10 +29,23 @@ pub fn solve(
   hints: Hints,
   edit steps_left: Size,
 ) -> Finding {
-  var search = Search { simplex: Simplex(problem, hints, seed: 0), sizes: hints.sizes, steps_left }
-  finding = search.explore(problem, edit region, 0)
-  steps_left = search.steps_left
-  finding
+  // An unlucky early split can cost any number of steps, so a few short searches come first, each
+  // with its own seed. The last gets all that's left, which it may need to rule the region out.
+  short_steps: Size = steps_left / (2 * short_searches)
+  for seed in 0..=short_searches {
+    allowed = if seed < short_searches { min(short_steps, steps_left) } else { steps_left }
+    var search = Search {
+      simplex: Simplex(problem, hints, seed),
+      impacts: hints.impacts,
+      steps_left: allowed,
+    }
+
+    finding = search.explore(problem, edit region, 0)
+    steps_left -= allowed - search.steps_left
+    if finding is not :gave_up { return finding }
+  }
+
+  :gave_up
 }
 
 // Narrows the region to each of its parts in turn, and leaves it as it was.
@@ -79,16 +94,16 @@ fn nearest(value: F64, limits: Limits) -> Int {
   value.round().to_int_clamped(Int(limits.low), Int(limits.high))
 }
 
-// Splits where rounding would move the point furthest, and tries the nearer side first.
+// Splits where rounding would matter most, and tries the nearer side first.
 fn Search.split_at_fraction(self, point: [F64], region: [Limits]) -> Split? {
-  var best: Split? = none, largest_move = 0.0
+  var best: Split? = none, largest_impact = 0.0
   for quantity, value in point {
     distance = (value - value.round()).abs()
-    if distance < whole_enough or distance * @sizes[quantity] <= largest_move { continue }
+    if distance < whole_enough or distance * @impacts[quantity] <= largest_impact { continue }
     at = value.floor().to_int() else continue
     if not region[quantity].can_split(at) { continue }
 
-    largest_move = distance * @sizes[quantity]
+    largest_impact = distance * @impacts[quantity]
     best = Split { quantity, at, is_lower_first: value.round() < value }
   }
 
@@ -99,7 +114,7 @@ fn Search.split_at_fraction(self, point: [F64], region: [Limits]) -> Split? {
 fn Search.halve(self, problem: Problem, region: [Limits]) -> Verdict {
   unknowns = region[..problem.unknown_count]
   open = List.filled_by(unknowns.size, at => at).filter(at => unknowns[at].low < unknowns[at].high)
-  widest = open.max_by(at => F64(unknowns[at].high - unknowns[at].low) * @sizes[at]) else {
+  widest = open.max_by(at => F64(unknowns[at].high - unknowns[at].low) * @impacts[at]) else {
     point = unknowns.map(limits => Int(limits.low))
     return :settled(
       if problem.is_solution(region, point) { :solution(point) } else { :no_solution }

@@ -4,10 +4,11 @@ fn solve_within(
   problem: Problem,
   region: [Limits],
   max_steps: Size,
-  row_size: F64 = 0.0,
+  row_impact: F64 = 0.0,
 ) -> Finding {
   hints = Hints {
-    sizes: List.filled(problem.unknown_count, 0.1) + List.filled(problem.rows.size, row_size),
+    sizes: List.filled(problem.unknown_count, 0.1),
+    impacts: List.filled(problem.unknown_count, 0.1) + List.filled(problem.rows.size, row_impact),
     margins: List.filled(problem.rows.size, 0.0),
   }
 
@@ -16,7 +17,7 @@ fn solve_within(
 }
 
 test "agrees with trying every point, whether or not it splits rows" (small: SmallProblem) {
-  match solve_within(small.problem(), small.region(), 1_000, row_size: each(0.0, 1.0)) {
+  match solve_within(small.problem(), small.region(), 1_000, row_impact: each(0.0, 1.0)) {
     :solution(point) => expect small.solutions().has(point)
     :no_solution => expect small.solutions().is_empty()
     :gave_up => panic("a region of 216 points takes fewer steps than that")

@@ -16,9 +16,11 @@ const pivots_between_resets = 500
 // What the caller knows about a problem's shape. This affects which solution is found, and how
 // soon.
 pub data Hints {
-  // For each quantity, the part of a typical solution that 1 of it makes up. Larger ones are split
-  // first. A row's size is 0 unless it's worth splitting, and then it can't have a margin.
+  // For each unknown, the part of a typical solution that 1 of it makes up.
   sizes: List<F64>,
+  // For each quantity, how much a change of 1 matters. Those that matter most are split first. A
+  // row's impact is 0 unless it's worth splitting, and then it can't have a margin.
+  impacts: List<F64>,
   // For each row, how far we'd like its sum to stay above its low limit, or if this is negative,
   // below its high one. A point with room around it is still a solution once it's rounded.
   // A margin shifts both limits, so it only suits a row whose other limit is out of reach.
@@ -52,7 +54,7 @@ type Violation { row: Size, shortfall: F64 }
 // Different seeds lead to different points, where several have the same slack.
 pub fn Simplex.new(problem: Problem, hints: Hints, seed: Int) -> Simplex {
   count = problem.unknown_count
-  var scales = hints.sizes[..count].map(size => 1.0 / size), entries = List<List<F64>>()
+  var scales = hints.sizes.map(size => 1.0 / size), entries = List<List<F64>>()
   for index, row in problem.rows {
     factors = List.filled_by(count, at => F64(row[at]) * scales[at]) + [-hints.margins[index]]
     var largest = 0.0

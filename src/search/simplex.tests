@@ -3,7 +3,7 @@ import ./small { SmallProblem, limits }
 test "the point keeps its margins where it can" {
   // x has to be at least 10 and at most 20, and we'd like it to be 5 from each.
   problem = Problem { unknown_count: 1, rows: [[1], [1]] }
-  var simplex = Simplex(problem, Hints { sizes: [0.1, 0.0, 0.0], margins: [5.0, -5.0] }, seed: 0)
+  var simplex = Simplex(problem, Hints { sizes: [0.1], impacts: [], margins: [5.0, -5.0] }, seed: 0)
   for (top, expected) in [(100, 15.0), (12, 12.0), (100, 15.0)] {
     advice = simplex.advise([limits(0, top), limits(10, 100), limits(0, 20)])
     expect advice is :point([x, _, _]) and (x - expected).abs() < 1e-9
@@ -23,7 +23,7 @@ test "a point is within the limits, and multipliers pass the exact check" (
     region[4].low = -1000
   }
 
-  var simplex = Simplex(problem, Hints { sizes: [0.1, 1.0, 0.01, 0.0, 0.0], margins }, seed)
+  var simplex = Simplex(problem, Hints { sizes: [0.1, 1.0, 0.01], impacts: [], margins }, seed)
   match simplex.advise(region) {
     :point(point) => {
       sums = problem.rows.map(row => {
