@@ -13,6 +13,14 @@ const whole_enough = 1e-6
 
 pub type Finding = solution(List<Int>) | no_solution | gave_up
 
+pub spec fn Finding.is_true_of(self, problem: Problem, region: [Limits]) -> Bool {
+  match self {
+    :solution(point) => problem.is_solved_by(region, point)
+    :no_solution => problem.has_no_solution(region)
+    :gave_up => true
+  }
+}
+
 // Each region that the search looks at is one step.
 pub type Search { simplex: Simplex, impacts: List<F64>, steps_left: Size }
 
@@ -20,6 +28,17 @@ pub type Search { simplex: Simplex, impacts: List<F64>, steps_left: Size }
 type Split { quantity: Size, at: i128, is_lower_first: Bool }
 
 type Verdict = settled(Finding) | split(Split)
+
+spec fn Split.divides(self, region: [Limits]) -> Bool {
+  @quantity < region.size and region[@quantity].low <= @at < region[@quantity].high
+}
+
+spec fn Verdict.is_true_of(self, problem: Problem, region: [Limits]) -> Bool {
+  match self {
+    :settled(finding) => finding.is_true_of(problem, region)
+    :split(split) => split.divides(region)
+  }
+}
 
 // Looks for a solution in the region, and takes the steps that it uses from `steps_left`. The
 // limits of the unknowns have to fit in an Int.
@@ -29,10 +48,14 @@ pub fn solve(
   hints: Hints,
   edit steps_left: Size,
 ) -> Finding {
+  claim result.is_true_of(problem, old region)
+
   // An unlucky early split can cost any number of steps, so a few short searches come first, each
   // with its own seed. The last gets all that's left, which it may need to rule the region out.
   short_steps: Size = steps_left / (2 * short_searches)
   for seed in 0..=short_searches {
+    invariant region == old region
+
     allowed = if seed < short_searches { min(short_steps, steps_left) } else { steps_left }
     var search = Search {
       simplex: Simplex(problem, hints, seed),
@@ -50,6 +73,9 @@ pub fn solve(
 
 // Narrows the region to each of its parts in turn, and leaves it as it was.
 fn Search.explore(edit self, problem: Problem, edit region: List<Limits>, depth: Int) -> Finding {
+  claim region == old region
+  claim result.is_true_of(problem, old region)
+
   if @steps_left == 0 or depth > max_splits { return :gave_up }
   @steps_left -= 1
   split = match @examine(problem, region) {
@@ -60,6 +86,7 @@ fn Search.explore(edit self, problem: Problem, edit region: List<Limits>, depth:
   both = region[split.quantity]
   lower = Limits { low: both.low, high: split.at }
   upper = Limits { low: split.at + 1, high: both.high }
+  proof parts_make_the_whole(problem, region, split.quantity, lower, upper)
 
   region[split.quantity] = if split.is_lower_first { lower } else { upper }
   first = @explore(problem, edit region, depth + 1)
@@ -75,6 +102,8 @@ fn Search.explore(edit self, problem: Problem, edit region: List<Limits>, depth:
 // Only an exact check settles a region. If the advice doesn't pass one, the region is halved, so
 // bad advice costs steps and never changes an answer.
 fn Search.examine(edit self, problem: Problem, region: [Limits]) -> Verdict {
+  claim result.is_true_of(problem, region)
+
   match @simplex.advise(region) {
     :point(point) => {
       rounded = List.filled_by(problem.unknown_count, at => nearest(point[at], region[at]))
@@ -96,6 +125,8 @@ fn nearest(value: F64, limits: Limits) -> Int {
 
 // Splits where rounding would matter most, and tries the nearer side first.
 fn Search.split_at_fraction(self, point: [F64], region: [Limits]) -> Split? {
+  claim if result is some(split) { split.divides(region) }
+
   var best: Split? = none, largest_impact = 0.0
   for quantity, value in point {
     distance = (value - value.round()).abs()
@@ -112,6 +143,8 @@ fn Search.split_at_fraction(self, point: [F64], region: [Limits]) -> Split? {
 
 // Halves the widest unknown, or settles a region that's down to one point.
 fn Search.halve(self, problem: Problem, region: [Limits]) -> Verdict {
+  claim result.is_true_of(problem, region)
+
   unknowns = region[..problem.unknown_count]
   open = List.filled_by(unknowns.size, at => at).filter(at => unknowns[at].low < unknowns[at].high)
   widest = open.max_by(at => F64(unknowns[at].high - unknowns[at].low) * @impacts[at]) else {
@@ -127,4 +160,21 @@ fn Search.halve(self, problem: Problem, region: [Limits]) -> Verdict {
     at: limits.low + (limits.high - limits.low) / 2,
     is_lower_first: true,
   })
+}
+
+proof fn parts_make_the_whole(
+  problem: Problem,
+  region: [Limits],
+  quantity: Int,
+  lower: Limits,
+  upper: Limits,
+) {
+  require 0 <= quantity < region.size
+  require region[quantity].low == lower.low <= lower.high
+  require lower.high + 1 == upper.low <= upper.high == region[quantity].high
+  claim every point: List<Int> {
+    problem.is_solved_by(region, point)
+      == (problem.is_solved_by(region.with_item_at(quantity, lower), point)
+        or problem.is_solved_by(region.with_item_at(quantity, upper), point))
+  }
 }
