@@ -1,10 +1,16 @@
 // Turns a job into a problem for the search. The unknowns are how many pieces of each item to load,
 // and each condition on the charge is a row.
 
+part proofs/conditions
+
 import ./alike
 import ./job { Element, Item, Job, Percent, Weight, whole }
 import ./melt { alloy_yield, element_yield, whole_squared }
-import ./search/problem { Limits, Problem }
+import ./rules {
+  alloy_mass, can_load, element_mass, has_no_plan, is_in_range, is_workable, load, surviving_part,
+}
+import ./search/problem { Limits, Problem, dot }
+import ./search/search { Finding }
 import ./search/simplex { Hints }
 
 type Condition =
@@ -15,8 +21,50 @@ type Condition =
   | at_most(Element)
   | count_like(Item)  // always holds, and is only there for the search to split
 
+pub spec fn weights_of(job: Job, pieces: [Int]) -> [Int] {
+  range_list(0, min(pieces.size, job.stock.size))
+    .map(at => pieces[at] * job.piece(job.stock[at]).units)
+}
+
+pub spec fn weighs(job: Job, pieces: [Int], charge: [Int]) -> Bool {
+  pieces.size == job.stock.size and charge.size == job.stock.size and every at in 0..charge.size {
+    pieces[at] >= 0 and charge[at] == pieces[at] * job.piece(job.stock[at]).units
+  }
+}
+
+// Looks for a workable charge that makes no more than `most_alloy`, as a count of each item's
+// pieces.
+pub fn find_charge(job: Job, most_alloy: Weight, edit steps_left: Size) -> Finding {
+  proved require job.has_whole_compositions()
+  claim if result is :solution(pieces) {
+    weighs(job, pieces, weights_of(job, pieces)) and is_workable(job, weights_of(job, pieces))
+  }
+
+  claim if result is :no_solution and most_alloy == job.crucible_capacity { has_no_plan(job) }
+
+  all = conditions(job)
+  problem = problem_for(job, all)
+  region = region_for(job, all, most_alloy)
+  finding = search.solve(problem, region, hints_for(job, all, most_alloy), edit steps_left)
+  if finding is :solution(pieces) {
+    proof solution_is_workable(job, all, most_alloy, problem, region, pieces)
+  }
+
+  prove every charge: List<Int> {
+    if is_workable(job, charge) and most_alloy == job.crucible_capacity {
+      not problem.has_no_solution(region)
+    }
+  } by {
+    workable_is_solution(job, all, problem, region, charge)
+  }
+
+  finding
+}
+
 // The crucible comes first. A charge that fits in it can't overflow the other rows' sums.
 fn conditions(job: Job) -> List<Condition> {
+  claim is_complete(job, result)
+
   [Condition.fits_crucible, :makes_enough, :makes_no_more]
     + job.elements.map(element => Condition.at_least(element))
     + job.elements.map(element => Condition.at_most(element))
@@ -26,6 +74,8 @@ fn conditions(job: Job) -> List<Condition> {
 // Returns what each piece of the item adds to the condition's sum. A percentage is a ratio of two
 // sums, so it's multiplied out: element / alloy >= min becomes element - min * alloy >= 0.
 fn Condition.factor(self, job: Job, item: Item) -> i128 {
+  claim @has_factor(job, item, result)
+
   piece = i128(job.piece(item).units)
   match self {
     :fits_crucible => piece
@@ -74,29 +124,31 @@ fn half_range(job: Job, element: Element) -> F64 {
   F64(width) / 2.0 * F64(job.alloy_wanted.units) * F64(whole_squared)
 }
 
-pub fn problem_for(job: Job) -> Problem {
+fn problem_for(job: Job, all: [Condition]) -> Problem {
+  claim is_problem_for(job, all, result)
+
   Problem {
     unknown_count: job.stock.size,
-    rows: conditions(job).map(condition => job.stock.map(item => condition.factor(job, item))),
+    rows: all.map(condition => job.stock.map(item => condition.factor(job, item))),
   }
 }
 
-// The region's solutions are the workable charges that make no more than `most_alloy`.
-pub fn region_for(job: Job, most_alloy: Weight) -> List<Limits> {
+fn region_for(job: Job, all: [Condition], most_alloy: Weight) -> List<Limits> {
+  claim is_region_for(job, all, most_alloy, result)
+
   job.stock.map(item => Limits { low: 0, high: most_pieces(job, item) })
-    + conditions(job).map(condition => condition.limits(job, most_alloy))
+    + all.map(condition => condition.limits(job, most_alloy))
 }
 
 fn most_pieces(job: Job, item: Item) -> Int {
   min(job.pieces_in_stock(item), job.crucible_capacity.units / job.piece(item).units)
 }
 
-pub fn hints_for(job: Job, most_alloy: Weight) -> Hints {
-  rows = conditions(job)
+fn hints_for(job: Job, all: [Condition], most_alloy: Weight) -> Hints {
   Hints {
     sizes: job.stock.map(item => size(job, item)),
-    impacts: job.stock.map(item => impact(job, item)) + rows.map(row => row.impact(job)),
-    margins: rows.map(row => row.margin(job, most_alloy)),
+    impacts: job.stock.map(item => impact(job, item)) + all.map(condition => condition.impact(job)),
+    margins: all.map(condition => condition.margin(job, most_alloy)),
   }
 }
 

@@ -78,8 +78,14 @@ pub fn Job.pieces_in_stock(self, item: Item) -> Count {
   }
 }
 
+pub spec fn Job.has_whole_compositions(self) -> Bool {
+  every item in @stock { @elements.sum(element => item.share(element)) == whole }
+}
+
 // Fails with the job's first mistake, if it has one.
 pub fn Job.validate(self) fails JobError {
+  claim if succeeds { @has_whole_compositions() }
+
   var element_names = Set<Text>(), item_names = Set<Text>()
   for element in @elements {
     if element_names.has(element.name) { fail :repeated_element(element.name) }

@@ -3,10 +3,9 @@
 pub module
 
 import json { Json }
-import ./conditions
+import ./conditions { find_charge }
 import ./job { Count, Job, JobError, Weight }
 import ./melt { Alloy }
-import ./search/search
 
 pub const default_max_steps = 100_000
 
@@ -43,18 +42,11 @@ pub fn plan(job: Job, max_steps: Size = default_max_steps) -> Answer fails JobEr
   }
 }
 
-fn find_charge(job: Job, most_alloy: Weight, edit steps_left: Size) -> search.Finding {
-  search.solve(
-    conditions.problem_for(job),
-    conditions.region_for(job, most_alloy),
-    conditions.hints_for(job, most_alloy),
-    edit steps_left,
-  )
-}
-
 // Bisects on the alloy's weight, until there's no more than a step of the scale to be saved. A try
 // that gives up counts as a miss, which can only cost some surplus.
 fn trim_surplus(job: Job, take first: Plan, steps: Size) -> Plan {
+  proved require job.has_whole_compositions()
+
   var best = first, too_little: Weight = job.alloy_wanted
   while best.alloy.weight - too_little > job.scale_step {
     most_alloy = Weight.units((too_little.units + best.alloy.weight.units) / 2)

@@ -42,19 +42,16 @@ spec fn Verdict.is_true_of(self, problem: Problem, region: [Limits]) -> Bool {
 
 // Looks for a solution in the region, and takes the steps that it uses from `steps_left`. The
 // limits of the unknowns have to fit in an Int.
-pub fn solve(
-  problem: Problem,
-  take region: List<Limits>,
-  hints: Hints,
-  edit steps_left: Size,
-) -> Finding {
-  claim result.is_true_of(problem, old region)
+pub fn solve(problem: Problem, region: [Limits], hints: Hints, edit steps_left: Size) -> Finding {
+  claim result.is_true_of(problem, region)
+
+  var narrowed = copy region
 
   // An unlucky early split can cost any number of steps, so a few short searches come first, each
   // with its own seed. The last gets all that's left, which it may need to rule the region out.
   short_steps: Size = steps_left / (2 * short_searches)
   for seed in 0..=short_searches {
-    invariant region == old region
+    invariant narrowed == region
 
     allowed = if seed < short_searches { min(short_steps, steps_left) } else { steps_left }
     var search = Search {
@@ -63,7 +60,7 @@ pub fn solve(
       steps_left: allowed,
     }
 
-    finding = search.explore(problem, edit region, 0)
+    finding = search.explore(problem, edit narrowed, 0)
     steps_left -= allowed - search.steps_left
     if finding is not :gave_up { return finding }
   }

@@ -1,0 +1,242 @@
+// The proof that a job's problem has just the job's workable charges as its solutions.
+
+part of conditions
+
+spec fn total_yield(job: Job, item: Item) -> Int {
+  job.elements.sum(element => surviving_part(item, element))
+}
+
+// The sum that a condition limits, over the first `count` items of a charge.
+spec fn Condition.sum(self, job: Job, charge: [Int], count: Int) -> Int {
+  alloy = alloy_mass(job, charge, count)
+  match self {
+    :fits_crucible | :count_like(_) => load(charge, count)
+    :makes_enough | :makes_no_more => alloy
+    :at_least(element) =>
+      whole * element_mass(job, charge, count, element) - element.min_percent.units * alloy
+    :at_most(element) =>
+      element.max_percent.units * alloy - whole * element_mass(job, charge, count, element)
+  }
+}
+
+// What each unit of an item's weight adds to that sum.
+spec fn Condition.rate(self, job: Job, item: Item) -> Int {
+  alloy = total_yield(job, item)
+  match self {
+    :fits_crucible | :count_like(_) => 1
+    :makes_enough | :makes_no_more => alloy
+    :at_least(element) => whole * surviving_part(item, element) - element.min_percent.units * alloy
+    :at_most(element) => element.max_percent.units * alloy - whole * surviving_part(item, element)
+  }
+}
+
+spec fn Condition.has_factor(self, job: Job, item: Item, factor: Int) -> Bool {
+  if self is :count_like(_) {
+    0 <= factor <= 1
+  } else {
+    factor == job.piece(item).units * @rate(job, item)
+  }
+}
+
+spec fn Condition.has_row(self, job: Job, row: [i128]) -> Bool {
+  row.size == job.stock.size
+    and every index in 0..row.size { @has_factor(job, job.stock[index], row[index]) }
+}
+
+spec fn Condition.is_about(self, job: Job) -> Bool {
+  match self {
+    :at_least(element) | :at_most(element) => job.elements.has(element)
+    else => true
+  }
+}
+
+spec fn is_complete(job: Job, all: [Condition]) -> Bool {
+  count = job.elements.size
+  all.size >= 3 + 2 * count
+    and all[0] is :fits_crucible
+    and all[1] is :makes_enough
+    and (every at in 0..count {
+      all[3 + at] == :at_least(job.elements[at])
+        and all[3 + count + at] == :at_most(job.elements[at])
+    })
+    and every condition in all { condition.is_about(job) }
+}
+
+spec fn is_problem_for(job: Job, all: [Condition], problem: Problem) -> Bool {
+  problem.unknown_count == job.stock.size
+    and problem.rows.size == all.size
+    and every at in 0..all.size { all[at].has_row(job, problem.rows[at]) }
+}
+
+spec fn is_region_for(job: Job, all: [Condition], most_alloy: Weight, region: [Limits]) -> Bool {
+  count = job.stock.size
+  region.size == count + all.size
+    and (every at in 0..count {
+      region[at].low == 0 and region[at].high == most_pieces(job, job.stock[at])
+    })
+    and every at in 0..all.size { region[count + at] == all[at].limits(job, most_alloy) }
+}
+
+proof fn one_more_item(job: Job, charge: [Int], count: Int, elements: [Element]) {
+  require 0 < count <= job.stock.size, charge.size == job.stock.size
+  claim elements.sum(element => element_mass(job, charge, count, element))
+    == elements.sum(element => element_mass(job, charge, count - 1, element))
+      + charge[count - 1] * elements.sum(element => surviving_part(job.stock[count - 1], element))
+
+  if elements.size > 0 {
+    one_more_item(job, charge, count, elements[..elements.size - 1])
+  }
+}
+
+proof fn row_gives_sum(
+  job: Job,
+  condition: Condition,
+  row: [i128],
+  pieces: [Int],
+  charge: [Int],
+  count: Int,
+) {
+  require weighs(job, pieces, charge), condition.has_row(job, row), 0 <= count <= job.stock.size
+  claim if condition is :count_like(_) {
+    0 <= dot(row, pieces, count) <= load(charge, count)
+  } else {
+    dot(row, pieces, count) == condition.sum(job, charge, count)
+  }
+
+  if count > 0 {
+    row_gives_sum(job, condition, row, pieces, charge, count - 1)
+    one_more_item(job, charge, count, job.elements)
+    item = job.stock[count - 1]
+    prove condition.sum(job, charge, count)
+        == condition.sum(job, charge, count - 1)
+          + charge[count - 1] * condition.rate(job, item) by {
+      cases condition
+    }
+  }
+}
+
+// Melting makes no metal.
+proof fn masses_are_bounded(job: Job, charge: [Int], count: Int) {
+  require job.has_whole_compositions(), 0 <= count <= job.stock.size, charge.size == job.stock.size
+  require every weight in charge { weight >= 0 }
+  claim 0 <= alloy_mass(job, charge, count) <= whole_squared * load(charge, count)
+  claim every element in job.elements {
+    0 <= element_mass(job, charge, count, element) <= alloy_mass(job, charge, count)
+  }
+
+  if count > 0 {
+    masses_are_bounded(job, charge, count - 1)
+    one_more_item(job, charge, count, job.elements)
+    yield_is_bounded(job.stock[count - 1], job.elements)
+    prove 0 <= total_yield(job, job.stock[count - 1]) <= whole_squared
+  }
+}
+
+proof fn yield_is_bounded(item: Item, elements: [Element]) {
+  claim 0
+    <= elements.sum(element => surviving_part(item, element))
+    <= whole * elements.sum(element => item.share(element))
+
+  if elements.size > 0 { yield_is_bounded(item, elements[..elements.size - 1]) }
+}
+
+proof fn solution_is_workable(
+  job: Job,
+  all: [Condition],
+  most_alloy: Weight,
+  problem: Problem,
+  region: [Limits],
+  pieces: [Int],
+) {
+  require is_complete(job, all),
+    is_problem_for(job, all, problem),
+    is_region_for(job, all, most_alloy, region)
+  require problem.is_solved_by(region, pieces)
+  claim weighs(job, pieces, weights_of(job, pieces)) and is_workable(job, weights_of(job, pieces))
+
+  charge = weights_of(job, pieces)
+  count = job.stock.size
+  prove weighs(job, pieces, charge)
+  prove every at in 0..count { can_load(job, job.stock[at], charge[at]) } by {
+    pieces_can_be_loaded(job, job.stock[at], pieces[at])
+  }
+
+  prove every at in 0..all.size {
+    if all[at] is not :count_like(_) {
+      all[at].limits(job, most_alloy).allows(all[at].sum(job, charge, count))
+    }
+  } by {
+    row_gives_sum(job, all[at], problem.rows[at], pieces, charge, count)
+  }
+
+  prove load(charge, count) <= job.crucible_capacity.units
+  prove alloy_mass(job, charge, count) >= job.alloy_wanted.units * whole_squared
+  prove every at in 0..job.elements.size {
+    is_in_range(
+      job.elements[at],
+      element_mass(job, charge, count, job.elements[at]),
+      alloy_mass(job, charge, count),
+    )
+  } by {
+    prove all[3 + at].sum(job, charge, count) >= 0
+    prove all[3 + job.elements.size + at].sum(job, charge, count) >= 0
+  }
+}
+
+proof fn pieces_can_be_loaded(job: Job, item: Item, pieces: Int) {
+  require 0 <= pieces <= job.pieces_in_stock(item)
+  claim can_load(job, item, pieces * job.piece(item).units)
+}
+
+proof fn load_is_in_pieces(job: Job, item: Item, weight: Int) {
+  require can_load(job, item, weight), weight <= job.crucible_capacity.units
+  claim 0 <= weight / job.piece(item).units <= most_pieces(job, item)
+  claim weight / job.piece(item).units * job.piece(item).units == weight
+}
+
+proof fn load_covers_each(charge: [Int], count: Int) {
+  require 0 <= count <= charge.size, every weight in charge { weight >= 0 }
+  claim load(charge, count) >= 0 and every at in 0..count { charge[at] <= load(charge, count) }
+
+  if count > 0 { load_covers_each(charge, count - 1) }
+}
+
+proof fn workable_meets_condition(job: Job, condition: Condition, charge: [Int]) {
+  require job.has_whole_compositions(), is_workable(job, charge), condition.is_about(job)
+  claim condition.limits(job, job.crucible_capacity)
+    .allows(condition.sum(job, charge, job.stock.size))
+
+  masses_are_bounded(job, charge, job.stock.size)
+}
+
+proof fn workable_is_solution(
+  job: Job,
+  all: [Condition],
+  problem: Problem,
+  region: [Limits],
+  charge: [Int],
+) {
+  require job.has_whole_compositions(), is_complete(job, all), is_problem_for(job, all, problem)
+  require is_region_for(job, all, job.crucible_capacity, region), is_workable(job, charge)
+  claim not problem.has_no_solution(region)
+
+  count = job.stock.size
+  pieces = range_list(0, count).map(at => charge[at] / job.piece(job.stock[at]).units)
+  load_covers_each(charge, count)
+  prove every at in 0..count {
+    0 <= pieces[at] <= most_pieces(job, job.stock[at])
+      and charge[at] == pieces[at] * job.piece(job.stock[at]).units
+  } by {
+    load_is_in_pieces(job, job.stock[at], charge[at])
+  }
+
+  prove weighs(job, pieces, charge)
+  prove every at in 0..all.size {
+    region[count + at].allows(dot(problem.rows[at], pieces, count))
+  } by {
+    row_gives_sum(job, all[at], problem.rows[at], pieces, charge, count)
+    workable_meets_condition(job, all[at], charge)
+  }
+
+  prove problem.is_solved_by(region, pieces)
+}
