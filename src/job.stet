@@ -82,18 +82,56 @@ pub spec fn Job.has_whole_compositions(self) -> Bool {
   every item in @stock { @elements.sum(element => item.share(element)) == whole }
 }
 
+pub spec fn Job.is_valid(self) -> Bool {
+  (every i in 0..@elements.size {
+    every j in 0..i { @elements[i].name != @elements[j].name }
+  })
+    and (every i in 0..@stock.size {
+      every j in 0..i { @stock[i].name != @stock[j].name }
+    })
+    and (every element in @elements { element.min_percent <= element.max_percent })
+    and (every item in @stock {
+      every name, _ in item.composition {
+        any element in @elements { element.name == name }
+      }
+    })
+    and @has_whole_compositions()
+}
+
 // Fails with the job's first mistake, if it has one.
 pub fn Job.validate(self) fails JobError {
-  claim if succeeds { @has_whole_compositions() }
+  claim succeeds == @is_valid()
 
   var element_names = Set<Text>(), item_names = Set<Text>()
-  for element in @elements {
+  for index, element in @elements {
+    invariant every i in 0..index { element_names.has(@elements[i].name) }
+    invariant every name in element_names {
+      any i in 0..index { @elements[i].name == name }
+    }
+
+    invariant every i in 0..index {
+      every j in 0..i { @elements[i].name != @elements[j].name }
+    }
+
     if element_names.has(element.name) { fail :repeated_element(element.name) }
     if element.min_percent > element.max_percent { fail :backward_range(element.name) }
     element_names.add(element.name)
   }
 
-  for item in @stock {
+  for index, item in @stock {
+    invariant every i in 0..index { item_names.has(@stock[i].name) }
+    invariant every name in item_names {
+      any i in 0..index { @stock[i].name == name }
+    }
+
+    invariant every i in 0..index {
+      every j in 0..i { @stock[i].name != @stock[j].name }
+    }
+
+    invariant every i in 0..index {
+      every name, _ in @stock[i].composition { element_names.has(name) }
+    }
+
     if item_names.has(item.name) { fail :repeated_item(item.name) }
     item_names.add(item.name)
     for name, _ in item.composition {

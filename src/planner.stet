@@ -2,10 +2,13 @@
 
 pub module
 
+part proofs/planner
+
 import json { Json }
-import ./conditions { find_charge }
-import ./job { Count, Job, JobError, Weight }
+import ./conditions { find_charge, weighs, weights_of }
+import ./job { Count, Element, Item, Job, Percent, JobError, Weight }
 import ./melt { Alloy }
+import ./rules { alloy_mass, element_mass, has_no_plan, is_in_range, is_workable, load }
 
 pub const default_max_steps = 100_000
 
@@ -28,15 +31,52 @@ pub data Plan {
 // How much of an item to load. Scrap has no count of ingots.
 pub data Portion { item: Text, ingots: Count?, weight: Weight }
 
+pub spec fn Plan.weights(self) -> [Int] { @charge.map(portion => portion.weight.units) }
+
+// Each line names its item, each count of ingots agrees with its weight, and the totals are right.
+pub spec fn Plan.adds_up(self, job: Job) -> Bool {
+  @charge.size == job.stock.size
+    and (every index, item in job.stock { @charge[index].is_of(item) })
+    and @charge_weight.units == @weights().sum()
+    and @alloy.is_made_by(job, @weights())
+}
+
+pub spec fn Portion.is_of(self, item: Item) -> Bool {
+  @item == item.name and match item.supply {
+    :ingots(held) => @ingots is some(count) and @weight.units == count * held.weight_each.units
+    :scrap(_) => @ingots is none
+  }
+}
+
 // Of the charges that work, this prefers one with less surplus alloy. The same job and `max_steps`
 // always get the same answer.
 pub fn plan(job: Job, max_steps: Size = default_max_steps) -> Answer fails JobError {
+  claim if succeeds and result is :plan(found) {
+    is_workable(job, found.weights()) and found.adds_up(job)
+  }
+
+  claim if succeeds and result is :none_exists { has_no_plan(job) }
+  claim succeeds == job.is_valid()
+
+  // The harms, in the figures that a worker reads: a spill, a short pour and a spoiled alloy.
+  claim if succeeds and result is :plan(found) {
+    found.charge_weight <= job.crucible_capacity
+      and found.alloy.weight >= job.alloy_wanted
+      and every index, element in job.elements {
+        element.min_percent <= found.alloy.composition[index].percent <= element.max_percent
+      }
+  }
+
   job.validate()
 
   // No melt makes more than was loaded, so this first search leaves out no charge.
   var steps_left = max_steps
   match find_charge(job, job.crucible_capacity, edit steps_left) {
-    :solution(pieces) => :plan(trim_surplus(job, plan_of(job, pieces), steps_left))
+    :solution(pieces) => {
+      best = trim_surplus(job, plan_of(job, pieces), steps_left)
+      proof figures_are_within_limits(job, best)
+      :plan(best)
+    }
     :no_solution => :none_exists
     :gave_up => :gave_up
   }
@@ -46,9 +86,13 @@ pub fn plan(job: Job, max_steps: Size = default_max_steps) -> Answer fails JobEr
 // that gives up counts as a miss, which can only cost some surplus.
 fn trim_surplus(job: Job, take first: Plan, steps: Size) -> Plan {
   proved require job.has_whole_compositions()
+  proved require is_workable(job, first.weights()) and first.adds_up(job)
+  claim is_workable(job, result.weights()) and result.adds_up(job)
 
   var best = first, too_little: Weight = job.alloy_wanted
   while best.alloy.weight - too_little > job.scale_step {
+    invariant is_workable(job, best.weights()) and best.adds_up(job)
+
     most_alloy = Weight.units((too_little.units + best.alloy.weight.units) / 2)
     var steps_left: Size = steps / max_trimming_tries
     if find_charge(job, most_alloy, edit steps_left) is :solution(pieces) {
@@ -62,6 +106,9 @@ fn trim_surplus(job: Job, take first: Plan, steps: Size) -> Plan {
 }
 
 fn plan_of(job: Job, pieces: [Int]) -> Plan {
+  require pieces.size == job.stock.size
+  claim result.weights() == weights_of(job, pieces) and result.adds_up(job)
+
   charge = List.filled_by(job.stock.size, index => {
     item = job.stock[index]
     Portion {
