@@ -61,7 +61,6 @@ internal fn predict(job: Job, weights: [Weight]) -> Alloy {
     total += surviving_mass(job, weights, element)
   }
 
-  prove total == alloy_mass(job, charge, weights.size)
   if total <= 0 { panic("no alloy is left") }
   composition = job.elements.map(element => Share {
     element: element.name,

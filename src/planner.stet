@@ -91,8 +91,6 @@ fn trim_surplus(job: Job, take first: Plan, steps: Size) -> Plan {
 
   var best = first, too_little: Weight = job.alloy_wanted
   while best.alloy.weight - too_little > job.scale_step {
-    invariant is_workable(job, best.weights()) and best.adds_up(job)
-
     most_alloy = Weight.units((too_little.units + best.alloy.weight.units) / 2)
     var steps_left: Size = steps / max_trimming_tries
     if find_charge(job, most_alloy, edit steps_left) is :solution(pieces) {

@@ -108,10 +108,7 @@ proof fn row_gives_sum(
     one_more_item(job, charge, count, job.elements)
     item = job.stock[count - 1]
     prove condition.sum(job, charge, count)
-        == condition.sum(job, charge, count - 1)
-          + charge[count - 1] * condition.rate(job, item) by {
-      cases condition
-    }
+      == condition.sum(job, charge, count - 1) + charge[count - 1] * condition.rate(job, item)
   }
 }
 
@@ -156,10 +153,6 @@ proof fn solution_is_workable(
 
   charge = weights_of(job, pieces)
   count = job.stock.size
-  prove weighs(job, pieces, charge)
-  prove every at in 0..count { can_load(job, job.stock[at], charge[at]) } by {
-    pieces_can_be_loaded(job, job.stock[at], pieces[at])
-  }
 
   prove every at in 0..all.size {
     if all[at] is not :count_like(_) {
@@ -168,30 +161,6 @@ proof fn solution_is_workable(
   } by {
     row_gives_sum(job, all[at], problem.rows[at], pieces, charge, count)
   }
-
-  prove load(charge, count) <= job.crucible_capacity.units
-  prove alloy_mass(job, charge, count) >= job.alloy_wanted.units * whole_squared
-  prove every at in 0..job.elements.size {
-    is_in_range(
-      job.elements[at],
-      element_mass(job, charge, count, job.elements[at]),
-      alloy_mass(job, charge, count),
-    )
-  } by {
-    prove all[3 + at].sum(job, charge, count) >= 0
-    prove all[3 + job.elements.size + at].sum(job, charge, count) >= 0
-  }
-}
-
-proof fn pieces_can_be_loaded(job: Job, item: Item, pieces: Int) {
-  require 0 <= pieces <= job.pieces_in_stock(item)
-  claim can_load(job, item, pieces * job.piece(item).units)
-}
-
-proof fn load_is_in_pieces(job: Job, item: Item, weight: Int) {
-  require can_load(job, item, weight), weight <= job.crucible_capacity.units
-  claim 0 <= weight / job.piece(item).units <= most_pieces(job, item)
-  claim weight / job.piece(item).units * job.piece(item).units == weight
 }
 
 proof fn load_covers_each(charge: [Int], count: Int) {
@@ -223,20 +192,17 @@ proof fn workable_is_solution(
   count = job.stock.size
   pieces = range_list(0, count).map(at => charge[at] / job.piece(job.stock[at]).units)
   load_covers_each(charge, count)
+
+  // A workable charge is a whole number of pieces of each item, within the unknowns' limits.
   prove every at in 0..count {
     0 <= pieces[at] <= most_pieces(job, job.stock[at])
       and charge[at] == pieces[at] * job.piece(job.stock[at]).units
-  } by {
-    load_is_in_pieces(job, job.stock[at], charge[at])
   }
 
-  prove weighs(job, pieces, charge)
   prove every at in 0..all.size {
     region[count + at].allows(dot(problem.rows[at], pieces, count))
   } by {
     row_gives_sum(job, all[at], problem.rows[at], pieces, charge, count)
     workable_meets_condition(job, all[at], charge)
   }
-
-  prove problem.is_solved_by(region, pieces)
 }

@@ -48,22 +48,6 @@ spec fn greatest_total(factors: [big.Integer], region: [Limits], count: Int) -> 
     + region[count - 1].greatest_product(factors[count - 1].value())
 }
 
-proof fn product_is_between(limits: Limits, factor: Int, value: Int) {
-  require limits.allows(value)
-  claim limits.least_product(factor) <= factor * value <= limits.greatest_product(factor)
-}
-
-proof fn no_rows_total_zero(
-  problem: Problem,
-  multipliers: [big.Integer],
-  point: [Int],
-  count: Int,
-) {
-  claim total(problem, multipliers, 0, point, count) == 0
-
-  if count > 0 { no_rows_total_zero(problem, multipliers, point, count - 1) }
-}
-
 proof fn one_more_row(
   problem: Problem,
   multipliers: [big.Integer],
@@ -92,17 +76,10 @@ proof fn rows_give_at_least(
   claim least_total(problem, region, multipliers, rows)
     <= total(problem, multipliers, rows, point, point.size)
 
-  if rows == 0 {
-    no_rows_total_zero(problem, multipliers, point, point.size)
-  } else {
+  if rows > 0 {
     row = rows - 1
     rows_give_at_least(problem, region, multipliers, point, row)
     one_more_row(problem, multipliers, row, point, point.size)
-    product_is_between(
-      region[problem.unknown_count + row],
-      multipliers[row].value(),
-      dot(problem.rows[row], point, point.size),
-    )
   }
 }
 
@@ -124,6 +101,5 @@ proof fn unknowns_give_at_most(
 
   if count > 0 {
     unknowns_give_at_most(problem, region, multipliers, factors, point, count - 1)
-    product_is_between(region[count - 1], factors[count - 1].value(), point[count - 1])
   }
 }

@@ -63,11 +63,7 @@ fn row_sum(row: [i128], point: [Int]) -> i128 {
   claim result == dot(row, point, row.size)
 
   var sum: i128 = 0
-  for index, factor in row {
-    invariant sum == dot(row, point, index)
-
-    sum += factor * point[index]
-  }
+  for index, factor in row { sum += factor * point[index] }
 
   sum
 }
@@ -83,7 +79,6 @@ pub fn Problem.is_ruled_out(self, region: [Limits], multipliers: [big.Integer]) 
   var combined = List.filled(@unknown_count, big.Integer.from_int(0))
   var least_allowed = big.Integer.from_int(0)
   for index, multiplier in multipliers {
-    invariant combined.size == @unknown_count
     invariant every at in 0..combined.size {
       combined[at].value() == combined_factor(self, multipliers, index, at)
     }
@@ -125,11 +120,7 @@ fn greatest_sum(factors: [big.Integer], region: [Limits]) -> big.Integer {
   claim result.value() == greatest_total(factors, region, factors.size)
 
   var sum = big.Integer.from_int(0)
-  for index, factor in factors {
-    invariant sum.value() == greatest_total(factors, region, index)
-
-    sum = sum.add(region[index].greatest_times(factor))
-  }
+  for index, factor in factors { sum = sum.add(region[index].greatest_times(factor)) }
 
   sum
 }

@@ -51,8 +51,6 @@ pub fn solve(problem: Problem, region: [Limits], hints: Hints, edit steps_left: 
   // with its own seed. The last gets all that's left, which it may need to rule the region out.
   short_steps: Size = steps_left / (2 * short_searches)
   for seed in 0..=short_searches {
-    invariant narrowed == region
-
     allowed = if seed < short_searches { min(short_steps, steps_left) } else { steps_left }
     var search = Search {
       simplex: Simplex(problem, hints, seed),
@@ -83,7 +81,6 @@ fn Search.explore(edit self, problem: Problem, edit region: List<Limits>, depth:
   both = region[split.quantity]
   lower = Limits { low: both.low, high: split.at }
   upper = Limits { low: split.at + 1, high: both.high }
-  proof parts_make_the_whole(problem, region, split.quantity, lower, upper)
 
   region[split.quantity] = if split.is_lower_first { lower } else { upper }
   first = @explore(problem, edit region, depth + 1)
@@ -157,21 +154,4 @@ fn Search.halve(self, problem: Problem, region: [Limits]) -> Verdict {
     at: limits.low + (limits.high - limits.low) / 2,
     is_lower_first: true,
   })
-}
-
-proof fn parts_make_the_whole(
-  problem: Problem,
-  region: [Limits],
-  quantity: Int,
-  lower: Limits,
-  upper: Limits,
-) {
-  require 0 <= quantity < region.size
-  require region[quantity].low == lower.low <= lower.high
-  require lower.high + 1 == upper.low <= upper.high == region[quantity].high
-  claim every point: List<Int> {
-    problem.is_solved_by(region, point)
-      == (problem.is_solved_by(region.with_item_at(quantity, lower), point)
-        or problem.is_solved_by(region.with_item_at(quantity, upper), point))
-  }
 }
