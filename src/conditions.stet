@@ -6,9 +6,7 @@ part proofs/conditions
 import ./alike
 import ./job { Element, Item, Job, Percent, Weight, whole }
 import ./melt { alloy_yield, element_yield, whole_squared }
-import ./rules {
-  alloy_mass, can_load, element_mass, has_no_plan, is_in_range, is_workable, load, surviving_part,
-}
+import ./rules { alloy_mass, element_mass, has_no_plan, is_workable, load, surviving_part }
 import ./search/problem { Limits, Problem, dot }
 import ./search/search { Finding }
 import ./search/simplex { Hints }

@@ -5,10 +5,10 @@ pub module
 part proofs/planner
 
 import json { Json }
-import ./conditions { find_charge, weighs, weights_of }
-import ./job { Count, Element, Item, Job, Percent, JobError, Weight }
+import ./conditions { find_charge, weights_of }
+import ./job { Count, Item, Job, JobError, Weight }
 import ./melt { Alloy }
-import ./rules { alloy_mass, element_mass, has_no_plan, is_in_range, is_workable, load }
+import ./rules { has_no_plan, is_workable }
 
 pub const default_max_steps = 100_000
 
