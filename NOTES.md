@@ -26,3 +26,6 @@
 - An ingot's listed weight is taken as exact, and needn't be a multiple of the scale's step.
 - Scrap that's left over below one step of the scale can't be weighed out, so it's never used.
 - Names are compared exactly, so "Cu" and "cu" are different elements.
+- An unknown field in a job is refused, and a loss has to be given even if it's 0.
+- The sheet lists only the items that are used. The JSON and the library list every item, in order.
+- The same job and number of steps always get the same answer.
