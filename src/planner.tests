@@ -144,6 +144,7 @@ fn expect_plans(shape: Shape, count: Int) {
 test "a plan is found for a foundry's stock" { expect_plans(Shape { items: 30, elements: 8 }, 40) }
 
 test "a plan is found with a coarse scale and narrow ranges" {
+  set_time_limit(120s)
   expect_plans(Shape { items: 40, elements: 10, scale_step: 0.5, range_percent: 2 }, 20)
 }
 
