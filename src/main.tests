@@ -28,6 +28,9 @@ const bronze_sheet = """
 
   """
 
+const readme: Str = embed "../README.md"
+const gunmetal: Str = embed "../examples/gunmetal.json"
+
 fn with_tool(scene: fn()) {
   scenarios.run(main, autostart: false, files: [("job", bronze)], scene)
 }
@@ -39,6 +42,21 @@ test "a plan is printed as a sheet, from a file or standard input" with scenario
   with_tool(() => {
     expect run_command("job") == CommandResult { stdout: bronze_sheet }
     expect run_command(each("", "-"), input: bronze) == CommandResult { stdout: bronze_sheet }
+  })
+}
+
+// Returns the indented block that README.md says the example prints.
+fn sheet_in_readme() -> Text {
+  (_, some(rest)) = readme.cut_text("out/crucible examples/gunmetal.json\n\nprints\n\n")
+    else panic("README.md no longer shows what the example prints")
+  lines = rest.lines()
+  end = lines.find_where(line => line != "" and not line.starts_with("    ")) else lines.size
+  lines[..end].map(line => line.trim_prefix("    ")).join("\n")
+}
+
+test "the example prints the very sheet that README.md shows" with scenarios {
+  with_tool(() => {
+    expect run_command("", input: gunmetal) == CommandResult { stdout: sheet_in_readme() }
   })
 }
 
