@@ -1,5 +1,9 @@
 // These tests run the real main on a simulated machine.
 import server/scenarios { CommandResult, run_command }
+import ./job { PositiveWeight, Weight }
+import ./model
+import ./planted { Shape, planted_job }
+import ./worker { Line }
 
 // Only one charge works: both ingots and 1.25 kg of tin.
 const bronze = """
@@ -67,6 +71,35 @@ test "a plan is printed as JSON" with scenarios {
         + `{"item":"wire","weight":0.000000},{"item":"tin","weight":1.250000}],`
         + `"charge_weight":10.250000,"alloy":{"weight":10.000000,"composition":[`
         + `{"element":"Cu","percent":90.0000},{"element":"Sn","percent":10.0000}]}}`
+  })
+}
+
+// Returns the lines that a sheet should have, going by the command's JSON.
+fn lines_in_json(printed: Str) -> List<Line> {
+  :plan(plan) = json.decode_strict<Answer>(printed) else panic("expected a plan, but got {printed}")
+  plan.charge.filter(portion => portion.weight != 0).map(portion => {
+    Line { item: portion.item, ingots: portion.ingots, weight: portion.weight.units }
+  })
+}
+
+test "loading just what the sheet says makes the alloy, on any scale" with scenarios {
+  step_units = 10.pow(each(0..=6))
+  with_tool(() => {
+    for seed in 0..5 {
+      scale_step = PositiveWeight.units(step_units)
+      shape = Shape { items: 8, elements: 3, ingot_units: 100 * step_units, scale_step }
+      job = planted_job(shape, seed)
+      input = json.encode(job)
+      lines = worker.lines_to_load(run_command("", input: input).stdout, job.unit)
+      loaded = job.stock.map(item => {
+        lines.filter(line => line.item == item.name).sum(line => line.weight)
+      })
+
+      expect model.works(job, loaded)
+      expect lines == lines_in_json(run_command("--json", input: input).stdout)
+      :plan(plan) = planner.plan(job) else panic("a planted job has a plan")
+      expect loaded == plan.charge.map(portion => portion.weight.units)
+    }
   })
 }
 
