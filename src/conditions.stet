@@ -6,7 +6,9 @@ part proofs/conditions
 import ./alike
 import ./job { Element, Item, Job, Percent, Weight, whole }
 import ./melt { alloy_yield, element_yield, whole_squared }
-import ./rules { alloy_mass, element_mass, has_no_plan, is_workable, load, surviving_part }
+import ./rules {
+  alloy_mass, element_mass, has_no_plan, is_workable, load, makes_at_most, surviving_part,
+}
 import ./search/problem { Limits, Problem, dot }
 import ./search/search { Finding }
 import ./search/simplex { Hints }
@@ -38,6 +40,7 @@ pub fn find_charge(job: Job, most_alloy: Weight, edit steps_left: Size) -> Findi
     weighs(job, pieces, weights_of(job, pieces)) and is_workable(job, weights_of(job, pieces))
   }
 
+  claim if result is :solution(pieces) { makes_at_most(job, weights_of(job, pieces), most_alloy) }
   claim if result is :no_solution and most_alloy == job.crucible_capacity { has_no_plan(job) }
 
   all = conditions(job)

@@ -57,6 +57,7 @@ pub fn plan(job: Job, max_steps: Size = default_max_steps) -> Answer fails JobEr
 
   claim if succeeds and result is :none_exists { has_no_plan(job) }
   claim succeeds == job.is_valid()
+  claim terminates
 
   // The harms, in the figures that a worker reads: a spill, a short pour and a spoiled alloy.
   claim if succeeds and result is :plan(found) {
@@ -88,9 +89,12 @@ fn trim_surplus(job: Job, take first: Plan, steps: Size) -> Plan {
   proved require job.has_whole_compositions()
   proved require is_workable(job, first.weights()) and first.adds_up(job)
   claim is_workable(job, result.weights()) and result.adds_up(job)
+  claim result.alloy.weight <= first.alloy.weight
 
   var best = first, too_little: Weight = job.alloy_wanted
   while best.alloy.weight - too_little > job.scale_step {
+    decreases best.alloy.weight.units - too_little.units
+
     most_alloy = Weight.units((too_little.units + best.alloy.weight.units) / 2)
     var steps_left: Size = steps / max_trimming_tries
     if find_charge(job, most_alloy, edit steps_left) is :solution(pieces) {

@@ -5,7 +5,7 @@
 
 pub module
 
-import ./job { Element, Item, Job }
+import ./job { Element, Item, Job, Weight }
 
 pub spec fn is_workable(job: Job, charge: [Int]) -> Bool {
   count = job.stock.size
@@ -21,6 +21,11 @@ pub spec fn is_workable(job: Job, charge: [Int]) -> Bool {
 
 pub spec fn has_no_plan(job: Job) -> Bool {
   every charge: List<Int> { not is_workable(job, charge) }
+}
+
+// The charge makes no more than this weight of alloy, before any rounding.
+pub spec fn makes_at_most(job: Job, charge: [Int], most: Weight) -> Bool {
+  alloy_mass(job, charge, job.stock.size) <= most.units * 1_000_000_000_000
 }
 
 // Ingots go in whole, scrap goes in by steps of the scale, and neither can exceed the stock.

@@ -55,6 +55,7 @@ spec fn is_complete(job: Job, all: [Condition]) -> Bool {
   all.size >= 3 + 2 * count
     and all[0] is :fits_crucible
     and all[1] is :makes_enough
+    and all[2] is :makes_no_more
     and (every at in 0..count {
       all[3 + at] == :at_least(job.elements[at])
         and all[3 + count + at] == :at_most(job.elements[at])
@@ -150,6 +151,7 @@ proof fn solution_is_workable(
     is_region_for(job, all, most_alloy, region)
   require problem.is_solved_by(region, pieces)
   claim weighs(job, pieces, weights_of(job, pieces)) and is_workable(job, weights_of(job, pieces))
+  claim makes_at_most(job, weights_of(job, pieces), most_alloy)
 
   charge = weights_of(job, pieces)
   count = job.stock.size
