@@ -3,7 +3,7 @@
 pub module
 
 import ./job { Element, Item, Job, Percent, Weight, whole }
-import ./rules { alloy_mass, element_mass }
+import ./rules { alloy_mass, element_mass, load }
 
 // A share times the fraction that's kept is counted in parts of this.
 pub const whole_squared = 1_000_000_000_000
@@ -46,22 +46,30 @@ pub fn alloy_yield(job: Job, item: Item) -> Int {
   job.elements.sum(element => element_yield(item, element))
 }
 
-// Melts these weights of the stock's items. The job has to be valid, the charge can be no heavier
-// than the largest Weight, and some of it has to survive.
+// These keep every mass within an i128, and the alloy's weight within a Weight.
+internal spec fn can_melt(job: Job, charge: [Int]) -> Bool {
+  job.has_whole_compositions() and load(charge, job.stock.size) <= 1_000_000_000_000_000
+}
+
+// Melts these weights of the stock's items.
 internal fn predict(job: Job, weights: [Weight]) -> Alloy {
   require weights.size == job.stock.size
-  claim result.is_made_by(job, weights.map(weight => weight.units))
-
   spec charge = weights.map(weight => weight.units)
+  proved require can_melt(job, charge) and alloy_mass(job, charge, job.stock.size) > 0
+  claim result.is_made_by(job, charge)
+  claim never panics
+
+  proof rules.masses_are_bounded(job, charge, job.stock.size)
   var total: i128 = 0
   for index, element in job.elements {
     invariant total
       == job.elements[..index].sum(each => element_mass(job, charge, weights.size, each))
 
+    prove job.elements[..index + 1].sum(each => element_mass(job, charge, weights.size, each))
+      <= alloy_mass(job, charge, weights.size)
     total += surviving_mass(job, weights, element)
   }
 
-  if total <= 0 { panic("no alloy is left") }
   composition = job.elements.map(element => Share {
     element: element.name,
     percent: nearest_percent(surviving_mass(job, weights, element), total),
@@ -72,7 +80,9 @@ internal fn predict(job: Job, weights: [Weight]) -> Alloy {
 
 fn nearest_percent(mass: i128, alloy: i128) -> Percent {
   require alloy > 0
+  proved require 0 <= mass <= alloy <= 1_000_000_000_000_000 * whole_squared
   claim is_nearest(result, mass, alloy)
+  claim never panics
 
   Percent.units(Int((mass * whole).div_round(alloy, :half_even) else never))
 }
@@ -81,12 +91,16 @@ fn nearest_percent(mass: i128, alloy: i128) -> Percent {
 fn surviving_mass(job: Job, weights: [Weight], element: Element) -> i128 {
   require weights.size == job.stock.size
   spec charge = weights.map(weight => weight.units)
+  proved require can_melt(job, charge) and job.elements.has(element)
   claim result == element_mass(job, charge, job.stock.size, element)
+  claim never panics
 
   var mass: i128 = 0
   for index, item in job.stock {
     invariant mass == element_mass(job, charge, index, element)
 
+    proof rules.masses_are_bounded(job, charge, index + 1)
+    proof rules.load_grows(charge, index + 1, charge.size)
     mass += i128(weights[index].units) * element_yield(item, element)
   }
 

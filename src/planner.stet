@@ -5,7 +5,7 @@ pub module
 part proofs/planner
 
 import json { Json }
-import ./conditions { find_charge, weights_of }
+import ./conditions { find_charge, weighs, weights_of }
 import ./job { Count, Item, Job, JobError, Weight }
 import ./melt { Alloy }
 import ./rules { has_no_plan, is_workable }
@@ -109,8 +109,13 @@ fn trim_surplus(job: Job, take first: Plan, steps: Size) -> Plan {
 
 fn plan_of(job: Job, pieces: [Int]) -> Plan {
   require pieces.size == job.stock.size
+  proved require job.has_whole_compositions()
+  proved require weighs(job, pieces, weights_of(job, pieces))
+  proved require is_workable(job, weights_of(job, pieces))
+  claim never panics
   claim result.weights() == weights_of(job, pieces) and result.adds_up(job)
 
+  proof rules.load_covers_each(weights_of(job, pieces), job.stock.size)
   charge = List.filled_by(job.stock.size, index => {
     item = job.stock[index]
     Portion {
@@ -121,6 +126,9 @@ fn plan_of(job: Job, pieces: [Int]) -> Plan {
   })
 
   weights = charge.map(portion => portion.weight)
+  prove weights.map(weight => weight.units) == weights_of(job, pieces)
+  proof rules.load_is_sum(weights_of(job, pieces), job.stock.size)
+  prove weights.sum(weight => weight.units) == weights_of(job, pieces).sum()
   Plan {
     charge,
     charge_weight: Weight.units(weights.sum(weight => weight.units)),

@@ -5,6 +5,8 @@
 
 pub module
 
+part proofs/rules
+
 import ./job { Element, Item, Job, Weight }
 
 pub spec fn is_workable(job: Job, charge: [Int]) -> Bool {

@@ -2,10 +2,6 @@
 
 part of conditions
 
-spec fn total_yield(job: Job, item: Item) -> Int {
-  job.elements.sum(element => surviving_part(item, element))
-}
-
 // The sum that a condition limits, over the first `count` items of a charge.
 spec fn Condition.sum(self, job: Job, charge: [Int], count: Int) -> Int {
   alloy = alloy_mass(job, charge, count)
@@ -21,7 +17,7 @@ spec fn Condition.sum(self, job: Job, charge: [Int], count: Int) -> Int {
 
 // What each unit of an item's weight adds to that sum.
 spec fn Condition.rate(self, job: Job, item: Item) -> Int {
-  alloy = total_yield(job, item)
+  alloy = rules.total_yield(job, item)
   match self {
     :fits_crucible | :count_like(_) => 1
     :makes_enough | :makes_no_more => alloy
@@ -78,17 +74,6 @@ spec fn is_region_for(job: Job, all: [Condition], most_alloy: Weight, region: [L
     and every at in 0..all.size { region[count + at] == all[at].limits(job, most_alloy) }
 }
 
-proof fn one_more_item(job: Job, charge: [Int], count: Int, elements: [Element]) {
-  require 0 < count <= job.stock.size, charge.size == job.stock.size
-  claim elements.sum(element => element_mass(job, charge, count, element))
-    == elements.sum(element => element_mass(job, charge, count - 1, element))
-      + charge[count - 1] * elements.sum(element => surviving_part(job.stock[count - 1], element))
-
-  if elements.size > 0 {
-    one_more_item(job, charge, count, elements[..elements.size - 1])
-  }
-}
-
 proof fn row_gives_sum(
   job: Job,
   condition: Condition,
@@ -106,36 +91,11 @@ proof fn row_gives_sum(
 
   if count > 0 {
     row_gives_sum(job, condition, row, pieces, charge, count - 1)
-    one_more_item(job, charge, count, job.elements)
+    rules.one_more_item(job, charge, count, job.elements)
     item = job.stock[count - 1]
     prove condition.sum(job, charge, count)
       == condition.sum(job, charge, count - 1) + charge[count - 1] * condition.rate(job, item)
   }
-}
-
-// Melting makes no metal.
-proof fn masses_are_bounded(job: Job, charge: [Int], count: Int) {
-  require job.has_whole_compositions(), 0 <= count <= job.stock.size, charge.size == job.stock.size
-  require every weight in charge { weight >= 0 }
-  claim 0 <= alloy_mass(job, charge, count) <= whole_squared * load(charge, count)
-  claim every element in job.elements {
-    0 <= element_mass(job, charge, count, element) <= alloy_mass(job, charge, count)
-  }
-
-  if count > 0 {
-    masses_are_bounded(job, charge, count - 1)
-    one_more_item(job, charge, count, job.elements)
-    yield_is_bounded(job.stock[count - 1], job.elements)
-    prove 0 <= total_yield(job, job.stock[count - 1]) <= whole_squared
-  }
-}
-
-proof fn yield_is_bounded(item: Item, elements: [Element]) {
-  claim 0
-    <= elements.sum(element => surviving_part(item, element))
-    <= whole * elements.sum(element => item.share(element))
-
-  if elements.size > 0 { yield_is_bounded(item, elements[..elements.size - 1]) }
 }
 
 proof fn solution_is_workable(
@@ -165,19 +125,12 @@ proof fn solution_is_workable(
   }
 }
 
-proof fn load_covers_each(charge: [Int], count: Int) {
-  require 0 <= count <= charge.size, every weight in charge { weight >= 0 }
-  claim load(charge, count) >= 0 and every at in 0..count { charge[at] <= load(charge, count) }
-
-  if count > 0 { load_covers_each(charge, count - 1) }
-}
-
 proof fn workable_meets_condition(job: Job, condition: Condition, charge: [Int]) {
   require job.has_whole_compositions(), is_workable(job, charge), condition.is_about(job)
   claim condition.limits(job, job.crucible_capacity)
     .allows(condition.sum(job, charge, job.stock.size))
 
-  masses_are_bounded(job, charge, job.stock.size)
+  rules.masses_are_bounded(job, charge, job.stock.size)
 }
 
 proof fn workable_is_solution(
@@ -193,7 +146,7 @@ proof fn workable_is_solution(
 
   count = job.stock.size
   pieces = range_list(0, count).map(at => charge[at] / job.piece(job.stock[at]).units)
-  load_covers_each(charge, count)
+  rules.load_covers_each(charge, count)
 
   // A workable charge is a whole number of pieces of each item, within the unknowns' limits.
   prove every at in 0..count {
