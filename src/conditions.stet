@@ -7,7 +7,8 @@ import ./alike
 import ./job { Element, Item, Job, Percent, Weight, whole }
 import ./melt { alloy_yield, element_yield, whole_squared }
 import ./rules {
-  alloy_mass, element_mass, has_no_plan, is_workable, load, makes_at_most, surviving_part,
+  alloy_mass, element_mass, has_no_plan, has_no_plan_within, is_workable, load, makes_at_most,
+  surviving_part,
 }
 import ./search/problem { Limits, Problem, dot }
 import ./search/search { Finding }
@@ -41,6 +42,7 @@ pub fn find_charge(job: Job, most_alloy: Weight, edit steps_left: Size) -> Findi
   }
 
   claim if result is :solution(pieces) { makes_at_most(job, weights_of(job, pieces), most_alloy) }
+  claim if result is :no_solution { has_no_plan_within(job, most_alloy) }
   claim if result is :no_solution and most_alloy == job.crucible_capacity { has_no_plan(job) }
 
   all = conditions(job)
@@ -52,11 +54,17 @@ pub fn find_charge(job: Job, most_alloy: Weight, edit steps_left: Size) -> Findi
   }
 
   prove every charge: List<Int> {
-    if is_workable(job, charge) and most_alloy == job.crucible_capacity {
+    if is_workable(job, charge) and makes_at_most(job, charge, most_alloy) {
       not problem.has_no_solution(region)
     }
   } by {
-    workable_is_solution(job, all, problem, region, charge)
+    workable_is_solution(job, all, most_alloy, problem, region, charge)
+  }
+
+  prove every charge: List<Int> {
+    if is_workable(job, charge) { makes_at_most(job, charge, job.crucible_capacity) }
+  } by {
+    rules.masses_are_bounded(job, charge, job.stock.size)
   }
 
   finding

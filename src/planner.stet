@@ -8,7 +8,7 @@ import json { Json }
 import ./conditions { find_charge, weighs, weights_of }
 import ./job { Count, Item, Job, JobError, Weight }
 import ./melt { Alloy }
-import ./rules { has_no_plan, is_workable }
+import ./rules { has_no_plan, is_near_least, is_workable }
 
 pub const default_max_steps = 100_000
 
@@ -48,6 +48,8 @@ pub spec fn Portion.is_of(self, item: Item) -> Bool {
   }
 }
 
+spec fn has_a_search_given_up() -> Bool { find_charge returned :gave_up }
+
 // Of the charges that work, this prefers one with less surplus alloy. The same job and `max_steps`
 // always get the same answer.
 pub fn plan(job: Job, max_steps: Size = default_max_steps) -> Answer fails JobError {
@@ -56,6 +58,10 @@ pub fn plan(job: Job, max_steps: Size = default_max_steps) -> Answer fails JobEr
   }
 
   claim if succeeds and result is :none_exists { has_no_plan(job) }
+  claim if succeeds and result is :plan(found) {
+    has_a_search_given_up() or is_near_least(job, found.alloy.weight)
+  }
+
   claim succeeds == job.is_valid()
   claim terminates
 
@@ -90,9 +96,13 @@ fn trim_surplus(job: Job, take first: Plan, steps: Size) -> Plan {
   proved require is_workable(job, first.weights()) and first.adds_up(job)
   claim is_workable(job, result.weights()) and result.adds_up(job)
   claim result.alloy.weight <= first.alloy.weight
+  claim has_a_search_given_up() or is_near_least(job, result.alloy.weight)
 
   var best = first, too_little: Weight = job.alloy_wanted
   while best.alloy.weight - too_little > job.scale_step {
+    invariant has_a_search_given_up()
+      or too_little == job.alloy_wanted
+      or rules.has_no_plan_within(job, too_little)
     decreases best.alloy.weight.units - too_little.units
 
     most_alloy = Weight.units((too_little.units + best.alloy.weight.units) / 2)

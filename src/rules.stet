@@ -30,6 +30,22 @@ pub spec fn makes_at_most(job: Job, charge: [Int], most: Weight) -> Bool {
   alloy_mass(job, charge, job.stock.size) <= most.units * 1_000_000_000_000
 }
 
+pub spec fn has_no_plan_within(job: Job, most: Weight) -> Bool {
+  every charge: List<Int> {
+    not (is_workable(job, charge) and makes_at_most(job, charge, most))
+  }
+}
+
+// No workable charge makes less alloy than this by more than a step of the scale.
+pub spec fn is_near_least(job: Job, alloy: Weight) -> Bool {
+  every charge: List<Int> {
+    if is_workable(job, charge) {
+      alloy_mass(job, charge, job.stock.size)
+        >= (alloy.units - job.scale_step.units) * 1_000_000_000_000
+    }
+  }
+}
+
 // Ingots go in whole, scrap goes in by steps of the scale, and neither can exceed the stock.
 pub spec fn can_load(job: Job, item: Item, weight: Int) -> Bool {
   match item.supply {

@@ -125,10 +125,15 @@ proof fn solution_is_workable(
   }
 }
 
-proof fn workable_meets_condition(job: Job, condition: Condition, charge: [Int]) {
+proof fn workable_meets_condition(
+  job: Job,
+  condition: Condition,
+  most_alloy: Weight,
+  charge: [Int],
+) {
   require job.has_whole_compositions(), is_workable(job, charge), condition.is_about(job)
-  claim condition.limits(job, job.crucible_capacity)
-    .allows(condition.sum(job, charge, job.stock.size))
+  require makes_at_most(job, charge, most_alloy)
+  claim condition.limits(job, most_alloy).allows(condition.sum(job, charge, job.stock.size))
 
   rules.masses_are_bounded(job, charge, job.stock.size)
 }
@@ -136,12 +141,14 @@ proof fn workable_meets_condition(job: Job, condition: Condition, charge: [Int])
 proof fn workable_is_solution(
   job: Job,
   all: [Condition],
+  most_alloy: Weight,
   problem: Problem,
   region: [Limits],
   charge: [Int],
 ) {
   require job.has_whole_compositions(), is_complete(job, all), is_problem_for(job, all, problem)
-  require is_region_for(job, all, job.crucible_capacity, region), is_workable(job, charge)
+  require is_region_for(job, all, most_alloy, region)
+  require is_workable(job, charge), makes_at_most(job, charge, most_alloy)
   claim not problem.has_no_solution(region)
 
   count = job.stock.size
@@ -158,6 +165,6 @@ proof fn workable_is_solution(
     region[count + at].allows(dot(problem.rows[at], pieces, count))
   } by {
     row_gives_sum(job, all[at], problem.rows[at], pieces, charge, count)
-    workable_meets_condition(job, all[at], charge)
+    workable_meets_condition(job, all[at], most_alloy, charge)
   }
 }
