@@ -96,6 +96,7 @@ fn trim_surplus(job: Job, take first: Plan, steps: Size) -> Plan {
   proved require is_workable(job, first.weights()) and first.adds_up(job)
   claim is_workable(job, result.weights()) and result.adds_up(job)
   claim result.alloy.weight <= first.alloy.weight
+  claim find_charge.calls.size <= max_trimming_tries  // So their shares fit within `steps`.
   claim has_a_search_given_up() or is_near_least(job, result.alloy.weight)
 
   var best = first, too_little: Weight = job.alloy_wanted
@@ -103,6 +104,9 @@ fn trim_surplus(job: Job, take first: Plan, steps: Size) -> Plan {
     invariant has_a_search_given_up()
       or too_little == job.alloy_wanted
       or rules.has_no_plan_within(job, too_little)
+    invariant find_charge.calls.size <= max_trimming_tries
+      and best.alloy.weight.units - too_little.units
+        <= 1 << (max_trimming_tries - find_charge.calls.size)
     decreases best.alloy.weight.units - too_little.units
 
     most_alloy = Weight.units((too_little.units + best.alloy.weight.units) / 2)
