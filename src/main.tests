@@ -64,6 +64,14 @@ test "the example prints the very sheet that README.md shows" with scenarios {
   })
 }
 
+test "the job's unit labels every weight" with scenarios {
+  with_tool(() => {
+    in_pounds = bronze.replace(`"scale_step"`, `"unit": "lb", "scale_step"`)
+    expect run_command("", input: in_pounds)
+      == CommandResult { stdout: bronze_sheet.replace("kg", "lb") }
+  })
+}
+
 test "a plan is printed as JSON" with scenarios {
   with_tool(() => {
     expect compact(run_command("--json job"))
@@ -136,6 +144,30 @@ test "a mistake in the input is named, and nothing is rounded or assumed" with s
     expect_refusal(`, "loss_fraction": 0.2`, "", `"elements[1].loss_fraction": is needed`)
     expect_refusal(`"Sn": 100`, `"Pb": 100`, `"tin" contains "Pb", which has no range`)
     expect_refusal(`"Sn": 100`, `"Sn": 99.5`, `the composition of "tin" adds up to 99.5%, not 100%`)
+    expect_refusal(`"name": "Sn"`, `"name": "Cu"`, `the element "Cu" is listed twice`)
+    expect_refusal(`"wire"`, `"tin"`, `the stock lists "tin" twice`)
+    expect_refusal("88", "92", `the min_percent of "Cu" is above its max_percent`)
+    expect_refusal(`"Sn": 100`, `"sn": 100`, `"tin" contains "sn", which has no range`)
+    expect_refusal(
+      "12.5",
+      "12.50001",
+      `"elements[1].max_percent": must have at most 4 digits after the point`,
+    )
+    expect_refusal(
+      `"count": 2`,
+      `"count": 2.5`,
+      `"stock[0].supply.ingots.count": must be a whole number`,
+    )
+    expect_refusal(
+      `"scale_step"`,
+      `"units": "lb", "scale_step"`,
+      `line 1: units isn't allowed here. Did you mean unit?`,
+    )
+    expect_refusal(
+      `"Sn": 100`,
+      `"Sn": 50, "Sn": 100`,
+      `"stock[2].composition.*, line 8": appears twice`,
+    )
   })
 }
 

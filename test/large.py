@@ -1,9 +1,10 @@
 #!/usr/bin/env python3
 # Plans from a stock of 2,000 items and 20 elements with the built program, $PROGRAM, and checks
-# the printed answer in exact fractions.
+# the printed JSON and sheet in exact fractions.
 import json
 import os
 import random
+import re
 import subprocess
 from fractions import Fraction
 
@@ -37,11 +38,15 @@ text = json.dumps({
     "elements": [element(name) for name in names],
     "stock": [random_item(index) for index in range(2_000)],
 })
-printed = subprocess.run(
-    [os.environ["PROGRAM"], "--json"], input=text, text=True, stdout=subprocess.PIPE, check=True
-).stdout
+
+
+def run(*options):
+    command = [os.environ["PROGRAM"], *options]
+    return subprocess.run(command, input=text, text=True, stdout=subprocess.PIPE, check=True).stdout
+
+
 job = json.loads(text, parse_float=Fraction)
-plan = json.loads(printed, parse_float=Fraction)
+plan = json.loads(run("--json"), parse_float=Fraction)
 
 assert len(plan["charge"]) == len(job["stock"])
 lines = [(item, portion["weight"]) for item, portion in zip(job["stock"], plan["charge"])]
@@ -65,3 +70,12 @@ assert plan["alloy"]["weight"] <= job["alloy_wanted"] + job["scale_step"]
 for each, mass, share in zip(job["elements"], masses, plan["alloy"]["composition"]):
     assert each["min_percent"] <= 100 * mass / alloy <= each["max_percent"], each["name"]
     assert share["percent"] == round(100 * mass / alloy, 4), each["name"]
+
+rows = [re.split("  +", line) for line in run().split("\n\n")[1].splitlines()[1:]]
+used = [portion for portion in plan["charge"] if portion["weight"] != 0]
+assert len(rows) == len(used)
+for (name, how, weight), portion in zip(rows, used):
+    count = portion.get("ingots")
+    assert name == portion["item"]
+    assert how == {None: "weigh out", 1: "1 ingot"}.get(count, f"{count} ingots"), name
+    assert Fraction(weight.removesuffix(" kg")) == portion["weight"], name
