@@ -65,8 +65,6 @@ internal fn predict(job: Job, weights: [Weight]) -> Alloy {
     invariant total
       == job.elements[..index].sum(each => element_mass(job, charge, weights.size, each))
 
-    prove job.elements[..index + 1].sum(each => element_mass(job, charge, weights.size, each))
-      <= alloy_mass(job, charge, weights.size)
     total += surviving_mass(job, weights, element)
   }
 

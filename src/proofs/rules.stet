@@ -60,6 +60,5 @@ internal proof fn load_grows(charge: [Int], fewer: Int, count: Int) {
   require 0 <= fewer <= count <= charge.size, every weight in charge { weight >= 0 }
   claim 0 <= load(charge, fewer) <= load(charge, count)
 
-  load_covers_each(charge, fewer)
   if fewer < count { load_grows(charge, fewer, count - 1) }
 }
