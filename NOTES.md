@@ -9,6 +9,9 @@
   to 100%?** The job is refused, since a guess could hide a contaminant. List the remainder as an
   element such as "other", with its own range and loss.
 - **Does the capacity apply before or after melt losses?** Before: it limits what is loaded.
+- **Should a name that's blank, or that looks like another on the sheet, be refused?** Today it's
+  accepted. "tin" and "tin " are two items, and so are names that differ only in a control character,
+  but a worker can't tell their lines apart.
 
 ## Rules that must always hold
 
@@ -19,6 +22,7 @@
 4. I'm never told to use more than I have in stock.
 5. I get at least the alloy that I asked for, and the prediction is what that charge makes.
 6. If I'm told that no plan exists, none does. A search that stopped early says that it gave up.
+7. The sheet gives me every item that the plan uses, with exactly the plan's weight and count.
 
 ## Other rules
 
@@ -28,4 +32,5 @@
 - Names are compared exactly, so "Cu" and "cu" are different elements.
 - An unknown field in a job is refused, and a loss has to be given even if it's 0.
 - The sheet lists only the items that are used. The JSON and the library list every item, in order.
+- The sheet gives each item's weight as many decimal places as the finest of them needs.
 - The same job and number of steps always get the same answer.

@@ -83,14 +83,30 @@ the terms.
 - If it says that none exists, no charge at all meets the first three rules.
 - A job is refused just when it repeats a name, has a range that runs backward, has an element with
   no range, or has a composition that isn't 100%.
+- No workable charge makes less alloy than the plan's figure by more than one step of the scale,
+  unless one of the trimming tries gave up. A plan doesn't say whether one did.
 
-The steering isn't proved. The first three rules and "none exists" rest on two exact checks that run
-in every search, and those checks are proved.
+These are proved too:
+
+- Planning always ends, though that says nothing about how long it takes. A trimming try never makes
+  more alloy than it was allowed, and there are at most 50 tries.
+- Once the search has found a charge, its weights, total and predicted alloy are worked out with no
+  overflow and no panic.
+- The rows of the sheet's table of items are the plan's used items, in order, each with its name, its
+  count of ingots or "weigh out", and its weight with only zeros left off. That proof stops at the
+  table's cells ([src/sheet.stet](src/sheet.stet)).
+
+The steering isn't proved. The first three rules, "none exists" and the surplus rest on two exact
+checks that run in every search, and those checks are proved. The proofs assume the claims of Stet's
+own libraries, and that memory doesn't run out.
 
 ## What's only tested
 
-- That the search finds a plan and doesn't give up, and that the surplus is small. It's compared with
-  trying every charge on 3,000 small jobs, and run on larger ones that are known to have a plan.
-- That it ends and doesn't panic. Overflow and indexes are checked at run time, and tried with the
-  smallest and largest numbers that a job can hold.
-- Reading the JSON, printing the answer and the exit codes.
+- That the search finds a plan, and that neither it nor a trimming try gives up. It's compared with
+  trying every charge on 3,000 small jobs. Larger ones that are known to have a plan have to get one.
+- That checking a job, setting up the search, searching and trimming don't panic. There, overflow and
+  indexes are checked at run time, and tried with the smallest and largest numbers that a job can hold.
+- Laying out and printing the sheet, and its totals and percentages. Generated sheets are read back,
+  with weights of none to six places, and the weights read from the command's sheet have to make the
+  alloy. The sheet above is compared with what the command prints.
+- Reading the job's JSON, writing the answer's, the messages and the exit codes.
