@@ -102,8 +102,9 @@ own libraries, and that memory doesn't run out.
 
 ## What's only tested
 
-- That the search finds a plan, and that neither it nor a trimming try gives up. It's compared with
-  trying every charge on 3,000 small jobs. Larger ones that are known to have a plan have to get one.
+- That the search finds a plan and doesn't give up, and that trimming has enough steps to make the
+  surplus small. Both are compared with trying every charge on 3,000 small jobs. Larger ones that are
+  known to have a plan have to get one.
 - That checking a job, setting up the search, searching and trimming don't panic. There, overflow and
   indexes are checked at run time, and tried with the smallest and largest numbers that a job can hold.
 - Laying out and printing the sheet, and its totals and percentages. Generated sheets are read back,
