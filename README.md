@@ -6,7 +6,7 @@ search gave up.
 
 ## The command
 
-    stet release -o out/crucible
+    stet release
     out/crucible examples/gunmetal.json
 
 prints
@@ -53,10 +53,11 @@ have 6. A finer number is refused, never rounded.
 
 ## The library
 
-Build a `Job` ([src/job.stet](src/job.stet)) and call `planner.plan(job)`
-([src/planner.stet](src/planner.stet)), as [examples/solder.stet](examples/solder.stet) does. It
-returns `:plan(plan)`, `:none_exists` or `:gave_up`, and fails with a `JobError` if the job has a
-mistake in it. It does no input or output.
+In your project, run `stet add THIS_FOLDER foundry/crucible`, and write `import foundry/crucible`
+([crucible.stet](crucible.stet)). Build a `Job` ([src/job.stet](src/job.stet)) and call
+`crucible.plan(job)`, as [examples/solder.stet](examples/solder.stet) does. It returns
+`:plan(plan)`, `:none_exists` or `:gave_up`, and fails with a `JobError` if the job has a mistake in
+it. It does no input or output.
 
 ## Which plan you get
 
@@ -72,7 +73,7 @@ about a minute with 1,000. Very narrow ranges with little scrap are the likelies
 
 ## What's proved
 
-These hold for every answer that `planner.plan` returns. [src/rules.stet](src/rules.stet) defines
+These hold for every answer that `crucible.plan` returns. [src/rules.stet](src/rules.stet) defines
 the terms.
 
 - Every element is in range after melt losses, worked out exactly from the plan's own weights.
@@ -94,7 +95,7 @@ These are proved too:
   overflow and no panic.
 - The rows of the sheet's table of items are the plan's used items, in order, each with its name, its
   count of ingots or "weigh out", and its weight with only zeros left off. That proof stops at the
-  table's cells ([src/sheet.stet](src/sheet.stet)).
+  table's cells ([src/crucible/sheet.stet](src/crucible/sheet.stet)).
 
 The steering isn't proved. The first three rules, "none exists" and the surplus rest on two exact
 checks that run in every search, and those checks are proved. The proofs assume the claims of Stet's
@@ -111,3 +112,4 @@ own libraries, and that memory doesn't run out.
   with weights of none to six places, and the weights read from the command's sheet have to make the
   alloy. The sheet above is compared with what the command prints.
 - Reading the job's JSON, writing the answer's, the messages and the exit codes.
+- That another project can add the library and run the example.

@@ -1,7 +1,6 @@
 // Calls the library to plan 5 kg of solder.
 
-import /src/job { Element, Ingots, Item, Job, Scrap }
-import /src/planner
+import crucible { Element, Ingots, Item, Job, Scrap }
 
 fn main() {
   job = Job {
@@ -26,7 +25,7 @@ fn main() {
     ],
   }
 
-  match planner.plan(job) {
+  match crucible.plan(job) {
     :plan(plan) => for portion in plan.charge { Console.print("{portion.item}: {portion.weight}") }
     :none_exists => Console.print("no plan exists")
     :gave_up => Console.print("the search gave up")

@@ -1,7 +1,5 @@
 // What a foundry worker supplies: the stock, the crucible, the scale and the alloy that's wanted.
 
-pub module
-
 import json { Json }
 
 // Every weight in a job is in the same unit. The limit keeps the exact arithmetic within an i128.

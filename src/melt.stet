@@ -1,7 +1,5 @@
 // Predicts the alloy that a charge makes. Nothing is rounded until the prediction is written down.
 
-pub module
-
 import ./job { Element, Item, Job, Percent, Weight, whole }
 import ./rules { alloy_mass, element_mass, load }
 

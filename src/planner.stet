@@ -1,7 +1,5 @@
 // Plans a charge: which ingots and how much scrap to melt for the alloy that a job asks for.
 
-pub module
-
 part proofs/planner
 
 import json { Json }
@@ -9,8 +7,6 @@ import ./conditions { find_charge, weighs, weights_of }
 import ./job { Count, Item, Job, JobError, Weight }
 import ./melt { Alloy }
 import ./rules { has_no_plan, is_near_least, is_workable }
-
-pub const default_max_steps = 100_000
 
 // Halving the largest Weight this often leaves the smallest, so the tries can share out the steps.
 const max_trimming_tries = 50
@@ -52,7 +48,7 @@ spec fn has_a_search_given_up() -> Bool { find_charge returned :gave_up }
 
 // Of the charges that work, this prefers one with less surplus alloy. The same job and `max_steps`
 // always get the same answer.
-pub fn plan(job: Job, max_steps: Size = default_max_steps) -> Answer fails JobError {
+pub fn plan(job: Job, max_steps: Size) -> Answer fails JobError {
   claim if succeeds and result is :plan(found) {
     is_workable(job, found.weights()) and found.adds_up(job)
   }

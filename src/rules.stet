@@ -3,8 +3,6 @@
 //
 // A charge is a list of weights, one for each item of the stock, in millionths of the job's unit.
 
-pub module
-
 part proofs/rules
 
 import ./job { Element, Item, Job, Weight }

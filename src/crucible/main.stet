@@ -1,11 +1,10 @@
 // The command: reads a job as JSON, and prints its plan.
 
 import cli
+import crucible { Answer, Job }
 import io
 import json
 import system
-import ./job { Job }
-import ./planner { Answer }
 import ./sheet
 
 // Plans a crucible charge for the job in a JSON file, or on standard input. Exits with 0 for a
@@ -13,8 +12,8 @@ import ./sheet
 // answer couldn't be written.
 data Options {
   job: cli.FileOrDash?,
-  json: Bool,                                   // print the answer as JSON
-  max_steps: Size = planner.default_max_steps,  // give up after this many steps of the search
+  json: Bool,                                    // print the answer as JSON
+  max_steps: Size = crucible.default_max_steps,  // give up after this many steps of the search
 }
 
 Options is cli.Cli { job as "JOB", max_steps as "--max-steps N" }
@@ -45,7 +44,7 @@ fn report_error(code: u8, message: Str) -> u8 {
 fn main() -> u8 {
   options = cli.read<Options>("crucible") catch e { return cli.report(e) }
   job = read_job(options.job) catch e { return report_error(2, "{e}") }
-  answer = planner.plan(job, options.max_steps) catch e { return report_error(2, "{e}") }
+  answer = crucible.plan(job, options.max_steps) catch e { return report_error(2, "{e}") }
   io.write_stdout(describe(job, answer, options)) catch e {
     return report_error(4, "the output is incomplete: {e}")
   }

@@ -1,8 +1,6 @@
-import ./job { Count }
-import ./melt { Alloy, Share }
-import ./planner { Portion }
-import ./samples { brass }
-import ./worker { Line }
+import crucible { Alloy, Count, Share }
+import ../samples { brass }
+import ../worker { Line }
 
 type PlaceCount = Int where 0 <= it <= 6
 

@@ -1,9 +1,8 @@
 // Writes a plan out as a sheet for the person who loads the crucible.
 
+import crucible { Job, Percent, Plan, Portion, Weight }
 import printf
 import unicode
-import ./job { Job, Percent, Weight }
-import ./planner { Plan, Portion }
 
 type Places = Int where 0 <= it <= 6
 

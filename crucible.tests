@@ -1,15 +1,14 @@
-import ./job { Fraction, Item, Percent, PositiveWeight, Supply }
-import ./model
-import ./planted { Shape, planted_job }
-import ./samples { brass, element, ingots, scrap, tiny_job }
+import ./src/model
+import ./src/planted { Shape, planted_job }
+import ./src/samples { brass, element, ingots, scrap, tiny_job }
 
-fn Plan.loaded(self) -> List<Int> { @charge.map(portion => portion.weight.units) }
+fn loaded(found: Plan) -> List<Int> { found.charge.map(portion => portion.weight.units) }
 
 // Expects a plan that the model accepts, whose every figure is what the model gives.
 fn expect_plan(job: Job, answer: Answer) -> Plan {
   :plan(found) = answer else panic("expected a plan, but got {answer} for {job}")
-  expect model.works(job, found.loaded())
-  expect found.charge_weight.units == found.loaded().sum()
+  expect model.works(job, loaded(found))
+  expect found.charge_weight.units == loaded(found).sum()
   for index, item in job.stock {
     portion = found.charge[index]
     expect portion.item == item.name
@@ -19,7 +18,7 @@ fn expect_plan(job: Job, answer: Answer) -> Plan {
     }
   }
 
-  masses = model.melted(job, found.loaded())
+  masses = model.melted(job, loaded(found))
   total = model.total(masses)
   expect found.alloy.weight.units == total / 1_000_000_000_000
   for index, wanted in job.elements {
@@ -70,7 +69,7 @@ test "two small ingots are preferred to a large one that makes more" {
     stock: [ingots("large", 1, 20, [("Cu", 100)]), ingots("small", 3, 6, [("Cu", 100)])],
   }
 
-  expect planned(job).loaded() == [0, 12_000_000]
+  expect loaded(planned(job)) == [0, 12_000_000]
 }
 
 test "metal that's in range before melting can be out of range after it" {
@@ -88,7 +87,7 @@ test "a scale can be too coarse for a small addition" {
   }
 
   expect plan(job) == :none_exists
-  expect planned(Job { ..job, scale_step: 0.05 }).loaded() == [20_000_000, 50_000]
+  expect loaded(planned(Job { ..job, scale_step: 0.05 })) == [20_000_000, 50_000]
 }
 
 test "the crucible may be exactly full, and has to hold what will be lost too" {

@@ -1,9 +1,9 @@
 // These tests run the real main on a simulated machine.
+import crucible { PositiveWeight }
 import server/scenarios { CommandResult, run_command }
-import ./job { PositiveWeight, Weight }
-import ./model
-import ./planted { Shape, planted_job }
-import ./worker { Line }
+import ../model
+import ../planted { Shape, planted_job }
+import ../worker { Line }
 
 // Only one charge works: both ingots and 1.25 kg of tin.
 const bronze = """
@@ -32,8 +32,8 @@ const bronze_sheet = """
 
   """
 
-const readme: Str = embed "../README.md"
-const gunmetal: Str = embed "../examples/gunmetal.json"
+const readme: Str = embed "../../README.md"
+const gunmetal: Str = embed "../../examples/gunmetal.json"
 
 fn with_tool(scene: fn()) {
   scenarios.run(main, autostart: false, files: [("job", bronze)], scene)
@@ -105,7 +105,7 @@ test "loading just what the sheet says makes the alloy, on any scale" with scena
 
       expect model.works(job, loaded)
       expect lines == lines_in_json(run_command("--json", input: input).stdout)
-      :plan(plan) = planner.plan(job) else panic("a planted job has a plan")
+      :plan(plan) = crucible.plan(job) else panic("a planted job has a plan")
       expect loaded == plan.charge.map(portion => portion.weight.units)
     }
   })
@@ -184,5 +184,5 @@ test "damaged input is refused or planned, with no panic" (position: u16, new_by
   index = Int(position) % input.size
   if new_byte is some(byte) { input[index] = byte } else { input.truncate(index) }
   job = json.decode_strict<Job>(input) catch _ { return }
-  _ = planner.plan(job) catch _ { return }
+  _ = crucible.plan(job) catch _ { return }
 }
