@@ -136,6 +136,40 @@ test "ingots that were weighed one by one aren't tried in every combination" {
   expect plan(job, max_steps: 10) == :none_exists
 }
 
+test "an exact alloy is found, though few weights on a fine scale make it" {
+  job = Job {
+    alloy_wanted: 100,
+    crucible_capacity: 200,
+    scale_step: 0.01,
+    elements: [element("Sn", 63, 63, loss: 0.005), element("Pb", 37, 37, loss: 0.02)],
+    stock: [scrap("tin", 200, [("Sn", 100)]), scrap("lead", 200, [("Pb", 100)])],
+  }
+
+  expect loaded(planned(job)) == [123_480_000, 73_630_000]
+}
+
+test "three heaps of scrap and a fine scale leave no surplus to speak of" {
+  job = Job {
+    alloy_wanted: 800,
+    crucible_capacity: 1_600,
+    scale_step: 0.01,
+    elements: [
+      element("Cu", 50, 53.3, loss: 0.1),
+      element("Zn", 45.2, 47, loss: 0.1),
+      element("Pb", 0, 0.2),
+      element("Fe", 0, 0.12),
+      element("Sn", 0, 0.19, loss: 0.02),
+    ],
+    stock: [
+      scrap("zinc", 4_000, [("Cu", 5.6), ("Zn", 94), ("Pb", 0.1), ("Fe", 0.12), ("Sn", 0.18)]),
+      scrap("rod", 4_000, [("Cu", 51.38), ("Zn", 48.28), ("Pb", 0.07), ("Sn", 0.27)]),
+      scrap("sheet", 4_000, [("Cu", 66.47), ("Zn", 33), ("Pb", 0.28), ("Fe", 0.24), ("Sn", 0.01)]),
+    ],
+  }
+
+  expect planned(job).alloy.weight <= 800.01
+}
+
 fn expect_plans(shape: Shape, count: Int) {
   for seed in 0..count { _ = planned(planted_job(shape, seed)) }
 }
