@@ -190,6 +190,24 @@ test "a plan is found at the smallest and the largest weights, with the finest s
   expect_plans(Shape { items: 10, elements: 5, ingot_units, scale_step: 0.000_001 }, 20)
 }
 
+test "scrap that can be weighed finely makes just what's wanted, with room for twice as much" {
+  set_time_limit(120s)
+  shape = Shape {
+    items: each(3, 5),
+    elements: 3,
+    scrap_chance: 1.0,
+    ingot_units: 100_000_000,
+    range_percent: each(1, 10),
+  }
+
+  for seed in 0..300 {
+    // Half of the planted charge works too, give or take a few steps of the scale.
+    var job = planted_job(shape, seed)
+    job.alloy_wanted = PositiveWeight.units(job.alloy_wanted.units / 2)
+    expect planned(job).alloy.weight - job.alloy_wanted <= 1
+  }
+}
+
 // Generated numbers lean toward the ends of their ranges.
 test "any weights, ranges and losses get a sound answer" (
   wanted: PositiveWeight,

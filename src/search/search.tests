@@ -47,6 +47,16 @@ test "a difference that floating point can't see still decides the answer" {
     == :no_solution
 }
 
+test "a long, thin region is searched to its end, if there are steps for it" {
+  // The only solution of a * x - b * y = 0 that's in the region is x = b and y = a.
+  (a, b) = each((4_001, 3_000), (2_999, 7_001), (6_007, 5_000))
+  problem = Problem { unknown_count: 2, rows: [[a, -b]] }
+  expect solve_within(problem, [limits(1, b + 9), limits(1, a + 9), limits(0, 0)], 100_000)
+    == :solution([b, a])
+  expect solve_within(problem, [limits(1, b - 1), limits(1, a + 9), limits(0, 0)], 100_000)
+    == :no_solution
+}
+
 test "a part that's too deep to explore isn't taken for empty" {
   // Each split only moves one step along the line 2x - 2y = 1.
   problem = Problem { unknown_count: 2, rows: [[2, -2]] }
