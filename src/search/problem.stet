@@ -58,6 +58,8 @@ fn Limits.has(self, value: i128) -> Bool { @low <= value <= @high }
 // Returns true if there are values both up to `at` and above it.
 pub fn Limits.can_split(self, at: i128) -> Bool { @low <= at < @high }
 
+pub fn Limits.middle(self) -> i128 { @low + (@high - @low) / 2 }
+
 fn row_sum(row: [i128], point: [Int]) -> i128 {
   require row.size == point.size
   claim result == dot(row, point, row.size)

@@ -6,6 +6,10 @@ import ./simplex { Hints, Simplex }
 // A part that's been split this often is left unexplored, so that the stack can't overflow.
 const max_splits = 5_000
 
+// Splitting beside the advised point can just move the point along by 1, time after time. So a
+// quantity that's been split this often on the way to a part is halved from then on.
+const max_close_splits = 16
+
 const short_searches = 10
 
 // A value that's this close to a whole number is taken for one.
@@ -22,7 +26,21 @@ pub spec fn Finding.is_true_of(self, problem: Problem, region: [Limits]) -> Bool
 }
 
 // Each region that the search looks at is one step.
-pub type Search { simplex: Simplex, impacts: List<F64>, steps_left: Size }
+pub type Search {
+  simplex: Simplex,
+  impacts: List<F64>,
+  times_split: List<Int>,  // for each quantity, on the way to the current part
+  steps_left: Size,
+}
+
+fn Search.new(problem: Problem, hints: Hints, seed: Int, steps: Size) -> Search {
+  Search {
+    simplex: Simplex(problem, hints, seed),
+    impacts: hints.impacts,
+    times_split: List.filled(problem.quantity_count(), 0),
+    steps_left: steps,
+  }
+}
 
 // One part has the quantity's values up to `at`, and the other has the rest.
 type Split { quantity: Size, at: i128, is_lower_first: Bool }
@@ -52,12 +70,7 @@ pub fn solve(problem: Problem, region: [Limits], hints: Hints, edit steps_left: 
   short_steps: Size = steps_left / (2 * short_searches)
   for seed in 0..=short_searches {
     allowed = if seed < short_searches { min(short_steps, steps_left) } else { steps_left }
-    var search = Search {
-      simplex: Simplex(problem, hints, seed),
-      impacts: hints.impacts,
-      steps_left: allowed,
-    }
-
+    var search = Search(problem, hints, seed, allowed)
     finding = search.explore(problem, edit narrowed, 0)
     steps_left -= allowed - search.steps_left
     if finding is not :gave_up { return finding }
@@ -69,6 +82,7 @@ pub fn solve(problem: Problem, region: [Limits], hints: Hints, edit steps_left: 
 // Narrows the region to each of its parts in turn, and leaves it as it was.
 fn Search.explore(edit self, problem: Problem, edit region: List<Limits>, depth: Int) -> Finding {
   claim region == old region
+  claim terminates
   claim result.is_true_of(problem, old region)
 
   if @steps_left == 0 or depth > max_splits { return :gave_up }
@@ -82,7 +96,10 @@ fn Search.explore(edit self, problem: Problem, edit region: List<Limits>, depth:
   lower = Limits { low: both.low, high: split.at }
   upper = Limits { low: split.at + 1, high: both.high }
 
+  @times_split[split.quantity] += 1
   region[split.quantity] = if split.is_lower_first { lower } else { upper }
+
+  // allow(deep-input): `max_splits` limits the depth.
   first = @explore(problem, edit region, depth + 1)
   region[split.quantity] = both
   if first is :solution(_) { return first }
@@ -90,6 +107,7 @@ fn Search.explore(edit self, problem: Problem, edit region: List<Limits>, depth:
   region[split.quantity] = if split.is_lower_first { upper } else { lower }
   second = @explore(problem, edit region, depth + 1)
   region[split.quantity] = both
+  @times_split[split.quantity] -= 1
   if second is :no_solution { first } else { second }
 }
 
@@ -129,7 +147,12 @@ fn Search.split_at_fraction(self, point: [F64], region: [Limits]) -> Split? {
     if not region[quantity].can_split(at) { continue }
 
     largest_impact = distance * @impacts[quantity]
-    best = Split { quantity, at, is_lower_first: value.round() < value }
+    middle = region[quantity].middle()
+    best = if @times_split[quantity] < max_close_splits or at == middle {
+      Split { quantity, at, is_lower_first: value.round() < value }
+    } else {
+      Split { quantity, at: middle, is_lower_first: at < middle }
+    }
   }
 
   best
@@ -148,10 +171,5 @@ fn Search.halve(self, problem: Problem, region: [Limits]) -> Verdict {
     )
   }
 
-  limits = unknowns[widest]
-  :split(Split {
-    quantity: widest,
-    at: limits.low + (limits.high - limits.low) / 2,
-    is_lower_first: true,
-  })
+  :split(Split { quantity: widest, at: unknowns[widest].middle(), is_lower_first: true })
 }

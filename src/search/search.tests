@@ -1,19 +1,21 @@
 import ./small { SmallProblem, limits }
 
+fn plain_hints(problem: Problem, row_impact: F64 = 0.0) -> Hints {
+  Hints {
+    sizes: List.filled(problem.unknown_count, 0.1),
+    impacts: List.filled(problem.unknown_count, 0.1) + List.filled(problem.rows.size, row_impact),
+    margins: List.filled(problem.rows.size, 0.0),
+  }
+}
+
 fn solve_within(
   problem: Problem,
   region: [Limits],
   max_steps: Size,
   row_impact: F64 = 0.0,
 ) -> Finding {
-  hints = Hints {
-    sizes: List.filled(problem.unknown_count, 0.1),
-    impacts: List.filled(problem.unknown_count, 0.1) + List.filled(problem.rows.size, row_impact),
-    margins: List.filled(problem.rows.size, 0.0),
-  }
-
   var steps_left = max_steps
-  solve(problem, region, hints, edit steps_left)
+  solve(problem, region, plain_hints(problem, row_impact), edit steps_left)
 }
 
 test "agrees with trying every point, whether or not it splits rows" (small: SmallProblem) {
@@ -58,8 +60,11 @@ test "a long, thin region is searched to its end, if there are steps for it" {
 }
 
 test "a part that's too deep to explore isn't taken for empty" {
-  // Each split only moves one step along the line 2x - 2y = 1.
   problem = Problem { unknown_count: 2, rows: [[2, -2]] }
-  expect solve_within(problem, [limits(0, 9_000), limits(0, 9_000), limits(1, 1)], 100_000)
-    == :gave_up
+  var region: List<Limits> = [limits(0, 9_000), limits(0, 9_000), limits(1, 1)]
+  expect solve_within(problem, region, 200_000) == :no_solution
+
+  var search = Search(problem, plain_hints(problem), seed: 0, steps: 100_000)
+  expect search.explore(problem, edit region, depth: max_splits - 5) == :gave_up
+  expect search.steps_left > 0
 }
