@@ -129,6 +129,20 @@ test "no plan and giving up are told apart" with scenarios {
   })
 }
 
+test "a plan says so if its surplus may not be the least" with scenarios {
+  with_tool(() => {
+    hurried = run_command("--max-steps 3", input: gunmetal)
+    expect hurried.exit_code == 0
+    expect hurried.stdout.split_text("\n\n").list()[2].lines() == [
+      "Alloy: 87.783987 kg after melt losses, for 80 kg wanted",
+      "A charge with less surplus may exist. Try a larger --max-steps.",
+    ]
+
+    expect compact(run_command("--json --max-steps 3", input: gunmetal))
+      .ends_with(`"is_trimmed":false}`)
+  })
+}
+
 fn expect_refusal(from: Str, to: Str, message: Str) {
   expect run_command("", input: bronze.replace(from, to))
     == CommandResult { exit_code: 2, stderr: "crucible: {message}\n" }
