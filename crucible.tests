@@ -50,10 +50,13 @@ test "there's a plan just when trying every charge finds one" {
   expect 300 < with_plan < 2_700  // Both answers have to be common for this to show much.
 }
 
-test "no charge has less surplus by more than a step of the scale" {
+test "no charge has less surplus by more than a step of the scale, unless the plan says so" {
+  max_steps = each(default_max_steps, 2)
   for seed in 0..3_000 {
     job = tiny_job(seed)
-    :plan(found) = plan(job) else continue
+    :plan(found) = plan(job, max_steps) else continue
+    if max_steps == 2 and not found.is_trimmed { continue }
+    expect found.is_trimmed
     for charge in model.workable_charges(job) {
       other = model.total(model.melted(job, charge)) / 1_000_000_000_000
       expect found.alloy.weight.units <= other + job.scale_step.units

@@ -22,6 +22,7 @@ pub data Plan {
   charge: List<Portion>,  // one for each item of the stock, in order, even if none of it is used
   charge_weight: Weight,
   alloy: Alloy,
+  is_trimmed: Bool,  // no charge makes less alloy by more than a step of the scale
 }
 
 // How much of an item to load. Scrap has no count of ingots.
@@ -55,7 +56,8 @@ pub fn plan(job: Job, max_steps: Size) -> Answer fails JobError {
 
   claim if succeeds and result is :none_exists { has_no_plan(job) }
   claim if succeeds and result is :plan(found) {
-    has_a_search_given_up() or is_near_least(job, found.alloy.weight)
+    (if found.is_trimmed { is_near_least(job, found.alloy.weight) })
+      and (found.is_trimmed or has_a_search_given_up())
   }
 
   claim succeeds == job.is_valid()
@@ -93,7 +95,8 @@ fn trim_surplus(job: Job, take first: Plan, steps: Size) -> Plan {
   claim is_workable(job, result.weights()) and result.adds_up(job)
   claim result.alloy.weight <= first.alloy.weight
   claim find_charge.calls.size <= max_trimming_tries  // So their shares fit within `steps`.
-  claim has_a_search_given_up() or is_near_least(job, result.alloy.weight)
+  claim if result.is_trimmed { is_near_least(job, result.alloy.weight) }
+  claim result.is_trimmed or has_a_search_given_up()
 
   var best = first, too_little: Weight = job.alloy_wanted
   while best.alloy.weight - too_little > job.scale_step {
@@ -143,5 +146,6 @@ fn plan_of(job: Job, pieces: [Int]) -> Plan {
     charge,
     charge_weight: Weight.units(weights.sum(weight => weight.units)),
     alloy: melt.predict(job, weights),
+    is_trimmed: true,
   }
 }

@@ -78,7 +78,7 @@ test "a plan is printed as JSON" with scenarios {
       == `{"answer":"plan","charge":[{"item":"copper","ingots":2,"weight":9.000000},`
         + `{"item":"wire","weight":0.000000},{"item":"tin","weight":1.250000}],`
         + `"charge_weight":10.250000,"alloy":{"weight":10.000000,"composition":[`
-        + `{"element":"Cu","percent":90.0000},{"element":"Sn","percent":10.0000}]}}`
+        + `{"element":"Cu","percent":90.0000},{"element":"Sn","percent":10.0000}]},"is_trimmed":true}`
   })
 }
 

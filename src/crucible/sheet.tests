@@ -11,7 +11,7 @@ fn plan_with(take charge: List<Portion>) -> Plan {
     Share { element: "Zn", percent: 30 },
   ]
 
-  Plan { charge, charge_weight: 21, alloy: Alloy { weight: 20, composition } }
+  Plan { charge, charge_weight: 21, alloy: Alloy { weight: 20, composition }, is_trimmed: true }
 }
 
 fn weight_column(weights: [Weight]) -> List<Text> {
