@@ -62,9 +62,10 @@ it. It does no input or output.
 ## Which plan you get
 
 Less surplus alloy ranks higher. The planner finds a charge, and then trims the surplus until no more
-than one step of the scale could be saved, or those searches run out of steps. It leans toward the
-middle of each range, but will go to the very edge to save metal, so narrow a range if you want a
-safety margin. It doesn't consider cost.
+than one step of the scale could be saved, or those searches run out of steps. In that case the plan
+still works, but its `is_trimmed` is false, and the sheet says that a charge with less surplus may
+exist. The planner leans toward the middle of each range, but will go to the very edge to save metal,
+so narrow a range if you want a safety margin. It doesn't consider cost.
 
 The search is branch and bound. Floating point only steers it: a charge is accepted, or a set of
 charges ruled out, by exact arithmetic. In our trials, a stock of 100 items usually took under 0.1 s,
@@ -84,8 +85,8 @@ the terms.
 - If it says that none exists, no charge at all meets the first three rules.
 - A job is refused just when it repeats a name, has a range that runs backward, has an element with
   no range, or has a composition that isn't 100%.
-- No workable charge makes less alloy than the plan's figure by more than one step of the scale,
-  unless one of the trimming tries gave up. A plan doesn't say whether one did.
+- If a plan's `is_trimmed` is true, no workable charge makes less alloy than the plan's figure by more
+  than one step of the scale. It's only false if a trimming try gave up.
 
 These are proved too:
 

@@ -88,7 +88,7 @@ pub fn plan(job: Job, max_steps: Size) -> Answer fails JobError {
 }
 
 // Bisects on the alloy's weight, until there's no more than a step of the scale to be saved. A try
-// that gives up counts as a miss, which can only cost some surplus.
+// that gives up counts as a miss, but it rules nothing out.
 fn trim_surplus(job: Job, take first: Plan, steps: Size) -> Plan {
   proved require job.has_whole_compositions()
   proved require is_workable(job, first.weights()) and first.adds_up(job)
@@ -98,11 +98,10 @@ fn trim_surplus(job: Job, take first: Plan, steps: Size) -> Plan {
   claim if result.is_trimmed { is_near_least(job, result.alloy.weight) }
   claim result.is_trimmed or has_a_search_given_up()
 
-  var best = first, too_little: Weight = job.alloy_wanted
+  var best = first, too_little: Weight = job.alloy_wanted, lower_bound = too_little
   while best.alloy.weight - too_little > job.scale_step {
-    invariant has_a_search_given_up()
-      or too_little == job.alloy_wanted
-      or rules.has_no_plan_within(job, too_little)
+    invariant lower_bound == job.alloy_wanted or rules.has_no_plan_within(job, lower_bound)
+    invariant lower_bound == too_little or has_a_search_given_up()
     invariant find_charge.calls.size <= max_trimming_tries
       and best.alloy.weight.units - too_little.units
         <= 1 << (max_trimming_tries - find_charge.calls.size)
@@ -110,14 +109,17 @@ fn trim_surplus(job: Job, take first: Plan, steps: Size) -> Plan {
 
     most_alloy = Weight.units((too_little.units + best.alloy.weight.units) / 2)
     var steps_left: Size = steps / max_trimming_tries
-    if find_charge(job, most_alloy, edit steps_left) is :solution(pieces) {
-      best = plan_of(job, pieces)
-    } else {
-      too_little = most_alloy
+    match find_charge(job, most_alloy, edit steps_left) {
+      :solution(pieces) => best = plan_of(job, pieces)
+      :no_solution => {
+        too_little = most_alloy
+        lower_bound = most_alloy
+      }
+      :gave_up => too_little = most_alloy
     }
   }
 
-  best
+  Plan { ..best, is_trimmed: best.alloy.weight - lower_bound <= job.scale_step }
 }
 
 fn plan_of(job: Job, pieces: [Int]) -> Plan {
@@ -146,6 +148,6 @@ fn plan_of(job: Job, pieces: [Int]) -> Plan {
     charge,
     charge_weight: Weight.units(weights.sum(weight => weight.units)),
     alloy: melt.predict(job, weights),
-    is_trimmed: true,
+    is_trimmed: false,
   }
 }

@@ -39,7 +39,12 @@ pub fn charge_sheet(job: Job, plan: Plan) -> Text {
   "Charge: {short(plan.charge_weight)} {unit}, in a crucible that holds "
     + "{short(job.crucible_capacity)} {unit}\n\n{charge_table(job, plan)}\n"
     + "Alloy: {short(plan.alloy.weight)} {unit} after melt losses, for "
-    + "{short(job.alloy_wanted)} {unit} wanted\n\n{alloy_table(job, plan)}"
+    + "{short(job.alloy_wanted)} {unit} wanted\n{surplus_note(plan)}\n{alloy_table(job, plan)}"
+}
+
+fn surplus_note(plan: Plan) -> Str {
+  if plan.is_trimmed { return "" }
+  "A charge with less surplus may exist. Try a larger --max-steps.\n"
 }
 
 fn charge_table(job: Job, plan: Plan) -> Text {
