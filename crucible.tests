@@ -211,6 +211,24 @@ test "scrap that can be weighed finely makes just what's wanted, with room for t
   }
 }
 
+// A hard job: few charges fit such narrow ranges on this scale. The planted one has 1% of surplus,
+// but the crucible has room for far more.
+fn roomy_job(seed: Int) -> Job {
+  shape = Shape { items: 14, elements: 3, scrap_chance: 1.0, scale_step: 1, range_percent: 2 }
+  job = planted_job(shape, seed)
+  Job { ..job, crucible_capacity: Weight.units(3 * job.crucible_capacity.units) }
+}
+
+// Returns true if the plan makes more than the planted charge, by over 1% and a step of the scale.
+fn is_wasteful(job: Job, found: Plan) -> Bool {
+  found.alloy.weight.units > job.alloy_wanted.units * 102 / 100 + job.scale_step.units
+}
+
+test "trimming doesn't settle for a large surplus while it has steps to spare" {
+  job = roomy_job(20)
+  expect not is_wasteful(job, planned(job))
+}
+
 // Generated numbers lean toward the ends of their ranges.
 test "any weights, ranges and losses get a sound answer" (
   wanted: PositiveWeight,
