@@ -229,6 +229,20 @@ test "trimming doesn't settle for a large surplus while it has steps to spare" {
   expect not is_wasteful(job, planned(job))
 }
 
+test "a hard job seldom gets a large surplus, and its plan then says so" {
+  set_time_limit(120s)
+  var wasteful = 0
+  for seed in 0..60 {
+    job = roomy_job(seed)
+    found = planned(job)
+    if not is_wasteful(job, found) { continue }
+    expect not found.is_trimmed
+    wasteful += 1
+  }
+
+  expect wasteful <= 1  // No number of steps is enough for every job.
+}
+
 // Generated numbers lean toward the ends of their ranges.
 test "any weights, ranges and losses get a sound answer" (
   wanted: PositiveWeight,
