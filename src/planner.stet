@@ -8,7 +8,7 @@ import ./job { Count, Item, Job, JobError, Weight }
 import ./melt { Alloy }
 import ./rules { has_no_plan, is_near_least, is_workable }
 
-// Halving the largest Weight this often leaves the smallest, so the tries can share out the steps.
+// Halving the largest Weight this often leaves the smallest.
 const max_trimming_tries = 50
 
 pub type Answer =
@@ -94,11 +94,12 @@ fn trim_surplus(job: Job, take first: Plan, steps: Size) -> Plan {
   proved require is_workable(job, first.weights()) and first.adds_up(job)
   claim is_workable(job, result.weights()) and result.adds_up(job)
   claim result.alloy.weight <= first.alloy.weight
-  claim find_charge.calls.size <= max_trimming_tries  // So their shares fit within `steps`.
+  claim find_charge.calls.size <= max_trimming_tries
   claim if result.is_trimmed { is_near_least(job, result.alloy.weight) }
   claim result.is_trimmed or has_a_search_given_up()
 
   var best = first, too_little: Weight = job.alloy_wanted, lower_bound = too_little
+  var steps_left = steps
   while best.alloy.weight - too_little > job.scale_step {
     invariant lower_bound == job.alloy_wanted or rules.has_no_plan_within(job, lower_bound)
     invariant lower_bound == too_little or has_a_search_given_up()
@@ -108,8 +109,11 @@ fn trim_surplus(job: Job, take first: Plan, steps: Size) -> Plan {
     decreases best.alloy.weight.units - too_little.units
 
     most_alloy = Weight.units((too_little.units + best.alloy.weight.units) / 2)
-    var steps_left: Size = steps / max_trimming_tries
-    match find_charge(job, most_alloy, edit steps_left) {
+    allowed = steps_for_try(job, best.alloy.weight.units - too_little.units, steps_left)
+    var unused = allowed
+    finding = find_charge(job, most_alloy, edit unused)
+    steps_left -= allowed - unused
+    match finding {
       :solution(pieces) => best = plan_of(job, pieces)
       :no_solution => {
         too_little = most_alloy
@@ -120,6 +124,12 @@ fn trim_surplus(job: Job, take first: Plan, steps: Size) -> Plan {
   }
 
   Plan { ..best, is_trimmed: best.alloy.weight - lower_bound <= job.scale_step }
+}
+
+// A try that gives up forfeits all that it might have saved, so it gets many steps while over 1% of
+// the alloy is at stake. The last scraps are the hardest to save, and aren't worth a long wait.
+fn steps_for_try(job: Job, units_at_stake: Int, steps_left: Size) -> Size {
+  if units_at_stake > job.alloy_wanted.units / 100 { steps_left / 4 } else { steps_left / 50 }
 }
 
 fn plan_of(job: Job, pieces: [Int]) -> Plan {
