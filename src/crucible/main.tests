@@ -185,6 +185,16 @@ test "a mistake in the input is named, and nothing is rounded or assumed" with s
   })
 }
 
+test "names that a worker couldn't tell apart, or couldn't see, are refused" with scenarios {
+  with_tool(() => {
+    expect_refusal(`"copper"`, `"tin "`, `the stock lists "tin" twice`)
+    expect_refusal(`"copper"`, `"t\u200bin"`, `the stock lists "tin" twice`)
+    expect_refusal(`"tin"`, `" "`, "item 3 of the stock has no name")
+    expect_refusal(`"Sn"`, `"Cu "`, `the element "Cu " is listed twice`)
+    expect_refusal(`"Sn"`, `""`, "element 2 has no name")
+  })
+}
+
 test "a name can't add a line to the sheet" with scenarios {
   with_tool(() => {
     sheet = run_command("", input: bronze.replace(`"tin"`, `"t\nn"`)).stdout
