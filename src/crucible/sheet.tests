@@ -78,6 +78,53 @@ test "the totals, limits and percentages on a sheet are exact, and in their plac
   expect figures.map(word => worker.millionths(word)) == percents.map(each => each.units * 100)
 }
 
+// Letters, spaces, characters with no width, and those that a sheet replaces with one mark.
+const name_parts: List<Text> = [
+  "",
+  "a",
+  "b",
+  " ",
+  "\u{a0}",
+  "\u{200b}",
+  "\u{200e}",
+  "\u{feff}",
+  "\n",
+  "\u{1}",
+  "\u{202e}",
+  "\u{fffd}",
+  "\u{e1}",
+  "\u{301}",
+]
+
+// Returns what can be seen of the start of a sheet's line, up to the next column.
+fn seen_name(line: Str, next_cell: Str) -> Text {
+  (cell, _) = line.cut_text(next_cell)
+  visible = cell.replace("\u{200b}", "").replace("\u{feff}", "").replace("\u{a0}", " ")
+  visible.replace("a\u{301}", "\u{e1}").words().list().join(" ")
+}
+
+test "in any job that's accepted, each line of the sheet shows a name of its own" {
+  names = name_parts.flat_map(first => name_parts.map(second => first + second))
+  var names_seen_as = Map<Text, List<Text>>(), job = brass()
+  for name in names {
+    job.stock[0].name = name
+    _ = crucible.plan(job, max_steps: 0) catch _ { continue }
+    sheet = charge_sheet(job, plan_with([Portion { item: name, ingots: 1, weight: 5 }]))
+    seen = seen_name(sheet.lines()[3], "1 ingot")
+    expect seen != ""
+
+    for other in names_seen_as.get_or_insert(seen, []) {
+      var both = copy job
+      both.stock[1].name = other
+      expect crucible.plan(both, max_steps: 0) fails :repeated_item(_)
+    }
+
+    names_seen_as.get_or_insert(seen, []).push(name)
+  }
+
+  expect names_seen_as.has("ab") and names_seen_as.has("\u{e1}")
+}
+
 test "no name or unit can add a line to the sheet, or hide a weight" (name: Text, unit: Text) {
   charge: List<Portion> = [Portion { item: name, ingots: 1_200, weight: 0.6 }]
   lines = charge_sheet(Job { ..brass(), unit }, plan_with(charge)).lines()
