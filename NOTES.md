@@ -9,9 +9,9 @@
   to 100%?** The job is refused, since a guess could hide a contaminant. List the remainder as an
   element such as "other", with its own range and loss.
 - **Does the capacity apply before or after melt losses?** Before: it limits what is loaded.
-- **Should a name that's blank, or that looks like another on the sheet, be refused?** Today it's
-  accepted. "tin" and "tin " are two items, and so are names that differ only in a control character,
-  but a worker can't tell their lines apart.
+- **How alike may two names be?** Those that differ only in extra spaces or unprintable characters
+  are refused. "Tin" and "tin" are accepted as two items, and so are names that differ in a letter
+  from another alphabet that looks the same, such as a Cyrillic "С" for "C".
 
 ## Rules that must always hold
 
@@ -23,13 +23,15 @@
 5. I get at least the alloy that I asked for, and the prediction is what that charge makes.
 6. If I'm told that no plan exists, none does. A search that stopped early says that it gave up.
 7. The sheet gives me every item that the plan uses, with exactly the plan's weight and count.
+8. Each line of the sheet has a name, and I can tell it from the others.
+9. If a plan might melt more than it needs to, by over a step of the scale, I'm told.
 
 ## Other rules
 
 - The ends of a range are allowed, and so is a crucible that's exactly full.
 - An ingot's listed weight is taken as exact, and needn't be a multiple of the scale's step.
 - Scrap that's left over below one step of the scale can't be weighed out, so it's never used.
-- Names are compared exactly, so "Cu" and "cu" are different elements.
+- A composition has to spell an element exactly as its range does, so "cu" isn't "Cu".
 - An unknown field in a job is refused, and a loss has to be given even if it's 0.
 - The sheet lists only the items that are used. The JSON and the library list every item, in order.
 - The sheet gives each item's weight as many decimal places as the finest of them needs.

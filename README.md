@@ -51,6 +51,9 @@ mistake in the input, 3 if the search gave up, and 4 if the answer couldn't be w
 Weights have up to 6 decimal places and go up to a billion, percentages have 4 places, and losses
 have 6. A finer number is refused, never rounded.
 
+Each item and element needs a name that can be told from the others on the sheet. So a blank one is
+refused, and so are two that differ only in extra spaces or unprintable characters, like "tin" and "tin ".
+
 ## The library
 
 In your project, run `stet add THIS_FOLDER foundry/crucible`, and write `import foundry/crucible`
@@ -83,8 +86,8 @@ the terms.
 - The plan's counts, total and predicted alloy are those of its weights. The alloy's weight is rounded
   down, and percentages to the nearest 0.0001. The rounded figures are within the limits too.
 - If it says that none exists, no charge at all meets the first three rules.
-- A job is refused just when it repeats a name, has a range that runs backward, has an element with
-  no range, or has a composition that isn't 100%.
+- A job is refused just when it has a blank or repeated name, a range that runs backward, an element
+  with no range, or a composition that isn't 100%. Which names look blank or alike is only tested.
 - If a plan's `is_trimmed` is true, no workable charge makes less alloy than the plan's figure by more
   than one step of the scale. It's only false if a trimming try gave up.
 

@@ -1,6 +1,7 @@
 // What a foundry worker supplies: the stock, the crucible, the scale and the alloy that's wanted.
 
 import json { Json }
+import ./names
 
 // Every weight in a job is in the same unit. The limit keeps the exact arithmetic within an i128.
 pub type Weight = Decimal(6) where 0 <= it <= 1_000_000_000
@@ -35,6 +36,8 @@ Job is Json
 
 // A mistake in a job, which says nothing about whether a plan exists.
 pub type JobError =
+  | unnamed_element(index: Size)
+  | unnamed_item(index: Size)
   | repeated_element(Text)
   | repeated_item(Text)
   | backward_range(Text)
@@ -46,6 +49,8 @@ pub type Total = Decimal(4)
 JobError is Shown {
   fn text(self) -> Text {
     match self {
+      :unnamed_element(index) => "element {index + 1} has no name"
+      :unnamed_item(index) => "item {index + 1} of the stock has no name"
       :repeated_element(name) => "the element \"{name}\" is listed twice"
       :repeated_item(name) => "the stock lists \"{name}\" twice"
       :backward_range(name) => "the min_percent of \"{name}\" is above its max_percent"
@@ -81,12 +86,8 @@ pub spec fn Job.has_whole_compositions(self) -> Bool {
 }
 
 pub spec fn Job.is_valid(self) -> Bool {
-  (every i in 0..@elements.size {
-    every j in 0..i { @elements[i].name != @elements[j].name }
-  })
-    and (every i in 0..@stock.size {
-      every j in 0..i { @stock[i].name != @stock[j].name }
-    })
+  names.are_clear(@elements.map(element => element.name))
+    and names.are_clear(@stock.map(item => item.name))
     and (every element in @elements { element.min_percent <= element.max_percent })
     and (every item in @stock {
       every name, _ in item.composition {
@@ -96,42 +97,38 @@ pub spec fn Job.is_valid(self) -> Bool {
     and @has_whole_compositions()
 }
 
-// Fails with the job's first mistake, if it has one.
+// Fails with one of the job's mistakes, if it has any.
 pub fn Job.validate(self) fails JobError {
   claim succeeds == @is_valid()
 
-  var element_names = Set<Text>(), item_names = Set<Text>()
+  match names.find_unclear(@elements.map(element => element.name)) {
+    some(:blank(index)) => fail :unnamed_element(index)
+    some(:repeated(index)) => fail :repeated_element(@elements[index].name)
+    none => {}
+  }
+
+  match names.find_unclear(@stock.map(item => item.name)) {
+    some(:blank(index)) => fail :unnamed_item(index)
+    some(:repeated(index)) => fail :repeated_item(@stock[index].name)
+    none => {}
+  }
+
+  var element_names = Set<Text>()
   for index, element in @elements {
     invariant every i in 0..index { element_names.has(@elements[i].name) }
     invariant every name in element_names {
       any i in 0..index { @elements[i].name == name }
     }
 
-    invariant every i in 0..index {
-      every j in 0..i { @elements[i].name != @elements[j].name }
-    }
-
-    if element_names.has(element.name) { fail :repeated_element(element.name) }
     if element.min_percent > element.max_percent { fail :backward_range(element.name) }
     element_names.add(element.name)
   }
 
   for index, item in @stock {
-    invariant every i in 0..index { item_names.has(@stock[i].name) }
-    invariant every name in item_names {
-      any i in 0..index { @stock[i].name == name }
-    }
-
-    invariant every i in 0..index {
-      every j in 0..i { @stock[i].name != @stock[j].name }
-    }
-
     invariant every i in 0..index {
       every name, _ in @stock[i].composition { element_names.has(name) }
     }
 
-    if item_names.has(item.name) { fail :repeated_item(item.name) }
-    item_names.add(item.name)
     for name, _ in item.composition {
       if not element_names.has(name) { fail :unknown_element(item.name, name) }
     }
