@@ -12,6 +12,10 @@
 - **How alike may two names be?** Those that differ only in extra spaces or unprintable characters
   are refused. "Tin" and "tin" are accepted as two items, and so are names that differ in a letter
   from another alphabet that looks the same, such as a Cyrillic "С" for "C".
+- **How long may a worker be kept waiting?** The search is limited by steps and not by time, so that a
+  job always gets the same answer. A hard one with 1,000 ingots in many batches can take some ten
+  minutes. Tracking only the 30 largest batches was seven times as fast there, but left more surplus
+  on ordinary jobs.
 
 ## Rules that must always hold
 
@@ -35,4 +39,5 @@
 - An unknown field in a job is refused, and a loss has to be given even if it's 0.
 - The sheet lists only the items that are used. The JSON and the library list every item, in order.
 - The sheet gives each item's weight as many decimal places as the finest of them needs.
+- More steps usually give less surplus, but not always, since the search takes another path.
 - The same job and number of steps always get the same answer.

@@ -52,7 +52,8 @@ Weights have up to 6 decimal places and go up to a billion, percentages have 4 p
 have 6. A finer number is refused, never rounded.
 
 Each item and element needs a name that can be told from the others on the sheet. So a blank one is
-refused, and so are two that differ only in extra spaces or unprintable characters, like "tin" and "tin ".
+refused, and so are two that differ only in extra spaces or unprintable characters, such as "tin" and
+"tin ".
 
 ## The library
 
@@ -73,7 +74,11 @@ so narrow a range if you want a safety margin. It doesn't consider cost.
 The search is branch and bound. Floating point only steers it: a charge is accepted, or a set of
 charges ruled out, by exact arithmetic. In our trials, a stock of 100 items usually took under 0.1 s,
 and one of 10,000 took 6 s. A hard job that uses most of its steps takes seconds with 100 items, and
-about a minute with 1,000. Very narrow ranges with little scrap are the likeliest to make it give up.
+about a minute with 1,000. If those come in a hundred or more batches of alike ingots, each step takes
+ten times as long, and even an easy job can take half a minute. Lower `--max-steps` to wait less.
+
+Exact percentages, and very narrow ranges with little scrap, are the likeliest to make it give up. So
+is a crucible with less room to spare than the smallest difference that its ingots can make.
 
 ## What's proved
 
@@ -109,11 +114,11 @@ own libraries, and that memory doesn't run out.
 
 - That the search finds a plan and doesn't give up, and that trimming has enough steps to make the
   surplus small. Both are compared with trying every charge on 3,000 small jobs. Larger ones that are
-  known to have a plan have to get one.
+  known to have a plan have to get one, and nearly always one with little surplus.
 - That checking a job, setting up the search, searching and trimming don't panic. There, overflow and
   indexes are checked at run time, and tried with the smallest and largest numbers that a job can hold.
-- Laying out and printing the sheet, and its totals and percentages. Generated sheets are read back,
-  with weights of none to six places, and the weights read from the command's sheet have to make the
-  alloy. The sheet above is compared with what the command prints.
+- Laying out and printing the sheet, its totals and percentages, and its note about surplus. Generated
+  sheets are read back, with weights of none to six places, and the weights read from the command's
+  sheet have to make the alloy. The sheet above is compared with what the command prints.
 - Reading the job's JSON, writing the answer's, the messages and the exit codes.
 - That another project can add the library and run the example.
