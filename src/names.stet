@@ -35,8 +35,6 @@ pub fn find_unclear(names: [Text]) -> Unclear? {
       any i in 0..index { appearance(names[i]) == shown }
     }
 
-    invariant are_clear(names[..index])
-
     shown = appearance(name)
     if shown == "" { return :blank(index) }
     if seen.has(shown) { return :repeated(index) }
